@@ -1,0 +1,25 @@
+# Notes
+
+## Open questions for the owner
+SPEC.md leaves these open. Each says what the program does today.
+
+1. **Does an objection that comes after the closing date still block?** Yes. The spec says that an
+   open objection prevents acceptance, with no exception, and the library doesn't know whether the
+   maintainers have acted yet. Take a proposal out of the file once it's carried out.
+2. **Who may object?** Anyone: an author, a reviewer with a conflict, or someone who isn't a reviewer.
+3. **Does a reviewer in two required teams count for both?** Yes, so one person can complete two
+   teams. A kind that needs two different people has to ask one team for two.
+4. **Does the day of the announcement count as an available day?** No, since the announcement may
+   have come at the end of it.
+5. **What is a conflict of interest with?** An app or a person. It rules a reviewer out of every
+   proposal about that app, or with that person among its authors.
+
+## Rules that must always hold
+1. I count only after I've responded, or have had the full number of my own available days.
+2. I never count toward my own proposal, or toward one where I have a conflict of interest.
+3. A proposal closes on the earliest date at which enough reviewers from every required team count:
+   never before, and never after.
+4. Nothing is accepted while an objection is open.
+5. Adding an absence never makes a proposal close sooner.
+6. Nobody counts twice for a team, and nothing is accepted before anyone has had a turn.
+7. If my team is still short and I could count but don't yet, I'm listed as awaited.
