@@ -1,0 +1,109 @@
+// Counts the days on which one reviewer had a chance to look.
+import time { Date, DayNumber }
+
+pub type Weekday = mon | tue | wed | thu | fri | sat | sun
+
+// Both dates are days away.
+pub data Absence { from: Date, to: Date }
+  where from.day_number() <= to.day_number(), "an absence can't end before it begins"
+
+pub type Days = Int where it >= 1
+
+// Absences may overlap, and may come in any order.
+pub data Schedule { free_days: List<Weekday>, absences: List<Absence> = [] }
+
+const last_day: DayNumber = 2_932_896  // 9999-12-31, where the calendar ends
+
+// Day 0 is 1970-01-01, which was a Thursday.
+table weekday_at(days_since_thursday: Int) -> Weekday {
+  0    => :thu
+  1    => :fri
+  2    => :sat
+  3    => :sun
+  4    => :mon
+  5    => :tue
+  else => :wed
+}
+
+pub spec fn Schedule.is_available(self, day: Int) -> Bool {
+  @free_days.has(weekday_at(day.floor_mod(7))) and every absence in @absences {
+    not absence.from.day_number() <= day <= absence.to.day_number()
+  }
+}
+
+// The number of available days between two days, counting neither of them.
+pub spec fn Schedule.available_between(self, start: Int, end: Int) -> Int {
+  decreases end - start
+  claim result >= 0
+
+  if end <= start + 1 { return 0 }
+  @available_between(start, end - 1) + Int(@is_available(end - 1))
+}
+
+// Returns the number of available days between two days, counting neither of them.
+pub fn Schedule.count_available(self, start: DayNumber, end: DayNumber) -> Int {
+  claim result == @available_between(start, end)
+
+  @walk(start, end, stop_at: none).had
+}
+
+// Returns the first day by whose morning the reviewer has had `needed` available days since
+// `start`, or none if that never happens.
+pub fn Schedule.day_after_having(self, needed: Days, start: DayNumber) -> DayNumber? {
+  claim every day: DayNumber {
+    (result is some(first) and first <= day) == (@available_between(start, day) >= needed)
+  }
+
+  walked = @walk(start, last_day, stop_at: needed)
+  if walked.had == needed { walked.day } else { none }
+}
+
+// The reviewer has had `had` available days by the morning of `day`.
+data Walk { day: DayNumber, had: Int }
+
+// Counts the available days after `start`, until it reaches `end` or has counted `stop_at` of them.
+fn Schedule.walk(self, start: DayNumber, end: DayNumber, stop_at: Days?) -> Walk {
+  claim result.had == @available_between(start, result.day)
+  claim if stop_at is some(most) { @available_between(start, result.day - 1) < most }
+  claim if stop_at is some(most) { result.had <= most }
+  claim result.day == end or stop_at == result.had
+
+  if end <= start or @free_days.is_empty() { return Walk { day: end, had: 0 } }
+
+  var absences = copy @absences
+  absences.sort_by_int(absence => absence.from.day_number())
+
+  var day: DayNumber = start + 1, had = 0, passed = 0
+  while day < end {
+    invariant start < day <= end and had == @available_between(start, day)
+    invariant if stop_at is some(most) { had < most }
+    invariant 0 <= passed <= absences.size
+    invariant day == end or every i in 0..passed { absences[i].to.day_number() < day }
+
+    if absences.get(passed) is some(absence) and absence.from.day_number() <= day {
+      // An absence is skipped in one step, since indefinite leave lasts for thousands of years.
+      back = min(max(day, absence.to.day_number() + 1), end)
+      proof none_available(self, start, day, back)
+      day = back
+      passed += 1
+    } else {
+      if @free_days.has(weekday_at(day.floor_mod(7))) { had += 1 }
+      day += 1
+      if stop_at == had { break }
+    }
+  }
+
+  Walk { day, had }
+}
+
+proof fn count_never_falls(schedule: Schedule, start: Int, earlier: Int, later: Int) {
+  require earlier <= later
+
+  about schedule.available_between(start, earlier), schedule.available_between(start, later)
+  claim schedule.available_between(start, earlier) <= schedule.available_between(start, later)
+}
+
+proof fn none_available(schedule: Schedule, start: Int, from: Int, end: Int) {
+  require from <= end, every day in from..end { not schedule.is_available(day) }
+  claim schedule.available_between(start, end) == schedule.available_between(start, from)
+}

@@ -1,0 +1,14 @@
+// Short ways to write the tests' data. January 4, 2027 is a Monday.
+import time { Date }
+import ./availability { Absence, Weekday }
+
+pub const weekdays: List<Weekday> = [:mon, :tue, :wed, :thu, :fri]
+
+pub fn date(text: Str) -> Date { Date.parse(text) else panic("a test's date is valid") }
+
+// Days past the 31st run on into February and March.
+pub fn january(day: Int) -> Date {
+  date("2026-12-31").plus_days(day) else panic("a test's day is near 2027")
+}
+
+pub fn away(from: Int, to: Int) -> Absence { Absence { from: january(from), to: january(to) } }
