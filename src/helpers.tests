@@ -1,6 +1,8 @@
 // Short ways to write the tests' data. January 4, 2027 is a Monday.
 import time { Date }
 import ./availability { Absence, Weekday }
+import ./names { Name }
+import ./proposals { Proposal }
 
 pub const weekdays: List<Weekday> = [:mon, :tue, :wed, :thu, :fri]
 
@@ -12,3 +14,10 @@ pub fn january(day: Int) -> Date {
 }
 
 pub fn away(from: Int, to: Int) -> Absence { Absence { from: january(from), to: january(to) } }
+
+pub fn name(text: Str) -> Name { Name.of(text) else panic("a test's name is valid") }
+
+// A proposal about the app "maps", which is announced on Monday, January 4.
+pub fn proposal_by(author: Str) -> Proposal {
+  Proposal { app: name("maps"), authors: [name(author)], announced: january(4) }
+}

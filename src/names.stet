@@ -1,0 +1,46 @@
+// The names of people, teams, apps, kinds and proposals.
+import unicode
+
+// A name is kept only in its normal form, so "Ann" and " ann" are equal wherever they're compared.
+// Otherwise an author could count toward their own proposal under another spelling.
+pub type Name { key: Text }
+
+// Returns none if the text is blank, or has a character that could disguise a line of a report.
+pub fn Name.of(text: Str) -> Name? {
+  key = unicode.name_key(text)
+  if key.is_empty() or key.chars.any(c => c.is_unsafe_to_print()) { return none }
+  Name { key }
+}
+
+pub Name is Equal
+
+pub Name is Shown {
+  fn text(self) -> Text { @key }
+}
+
+pub Name is FromText {
+  misfit = "must be a name, which isn't blank and has no control characters"
+
+  fn read(text: Str) -> Name? { Name.of(text) }
+}
+
+// Returns a name that's in the list more than once, if there is one.
+pub fn find_repeated(names: [Name]) -> Name? {
+  claim (result is none) == every i, name in names { not names[..i].has(name) }
+
+  var seen = Set<Name>()
+  for name in names {
+    if not seen.add(name) { return name }
+  }
+
+  none
+}
+
+test "case, outer spaces and the way an accent was typed don't matter" {
+  expect Name.of(" Ann ") == Name.of("ann")
+  expect Name.of("ZOË") == Name.of("zoe\u{308}")
+  expect Name.of("Zoë") != Name.of("Zoe")
+  expect "{Name.of("Zoë Lee") else panic("that's a name")}" == "zoë lee"
+}
+
+expect Name.of(each("", "  ", "ann\nbob", "a\u{1b}[2J")) is none
