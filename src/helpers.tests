@@ -1,8 +1,9 @@
 // Short ways to write the tests' data. January 4, 2027 is a Monday.
 import time { Date }
-import ./availability { Absence, Weekday }
+import ./availability { Absence, Schedule, Weekday }
 import ./names { Name }
 import ./proposals { Proposal }
+import ./reviewers { Reviewer }
 
 pub const weekdays: List<Weekday> = [:mon, :tue, :wed, :thu, :fri]
 
@@ -20,4 +21,10 @@ pub fn name(text: Str) -> Name { Name.of(text) else panic("a test's name is vali
 // A proposal about the app "maps", which is announced on Monday, January 4.
 pub fn proposal_by(author: Str) -> Proposal {
   Proposal { app: name("maps"), authors: [name(author)], announced: january(4) }
+}
+
+// A reviewer who's free from Monday to Friday.
+pub fn reviewer(called: Str, teams: [Str], absences: [Absence] = []) -> Reviewer {
+  schedule = Schedule { free_days: weekdays, absences: copy absences }
+  Reviewer { name: name(called), teams: teams.map(team => name(team)), schedule }
 }

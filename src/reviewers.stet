@@ -1,0 +1,69 @@
+// Who may count toward a proposal, and from when.
+import time { DayNumber }
+import ./availability { Days, Schedule }
+import ./names { Name }
+import ./proposals { Proposal }
+
+pub data Reviewer {
+  name: Name,
+  teams: List<Name>,
+  schedule: Schedule,
+  conflicts: List<Name> = [],  // apps, and people whose proposals they mustn't judge
+}
+
+pub type Roster { pub readonly reviewers: List<Reviewer> }
+  // Nobody is listed twice, so nobody can count twice for a team.
+  claim every i, reviewer in @reviewers {
+    every j in 0..i { @reviewers[j].name != reviewer.name }
+  }
+
+pub data RepeatedReviewer { name: Name }
+
+pub fn Roster.new(take reviewers: List<Reviewer>) -> Roster {
+  claim if succeeds { result.reviewers == old reviewers }
+
+  if names.find_repeated(reviewers.map(reviewer => reviewer.name)) is some(name) {
+    fail RepeatedReviewer { name }
+  }
+
+  Roster { reviewers }
+}
+
+pub spec fn Reviewer.is_impartial(self, proposal: Proposal) -> Bool {
+  not proposal.authors.has(@name) and every conflict in @conflicts {
+    conflict != proposal.app and not proposal.authors.has(conflict)
+  }
+}
+
+// Whether the reviewer has responded by `day`, or had the full number of available days before it.
+pub spec fn Reviewer.has_had_turn(self, proposal: Proposal, days: Days, day: Int) -> Bool {
+  proposal.has_response(@name, day)
+    or @schedule.available_between(proposal.announced.day_number(), day) >= days
+}
+
+pub type Exclusion = author | conflict
+
+// Returns the reason that this reviewer can never count toward the proposal, if there is one.
+pub fn Reviewer.exclusion(self, proposal: Proposal) -> Exclusion? {
+  claim (result is none) == @is_impartial(proposal)
+  claim (result is some(:author)) == proposal.authors.has(@name)
+
+  if proposal.authors.has(@name) { return :author }
+  if @conflicts.has(proposal.app) or proposal.authors.any(author => @conflicts.has(author)) {
+    return :conflict
+  }
+
+  none
+}
+
+// Returns the first day on which the reviewer has had their turn. That's none if they haven't
+// responded, and will never have enough available days.
+pub fn Reviewer.turn_day(self, proposal: Proposal, days: Days) -> DayNumber? {
+  claim every day: DayNumber {
+    (result is some(first) and first <= day) == @has_had_turn(proposal, days, day)
+  }
+
+  by_silence = @schedule.day_after_having(days, proposal.announced.day_number())
+  by_response = proposal.first_response(@name) else return by_silence
+  if by_silence is some(day) { min(day, by_response) } else { by_response }
+}
