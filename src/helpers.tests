@@ -1,6 +1,7 @@
 // Short ways to write the tests' data. January 4, 2027 is a Monday.
 import time { Date }
-import ./availability { Absence, Schedule, Weekday }
+import ./availability { Absence, Days, Schedule, Weekday }
+import ./closing { Headcount, Policy, Quorum }
 import ./names { Name }
 import ./proposals { Proposal }
 import ./reviewers { Reviewer }
@@ -27,4 +28,11 @@ pub fn proposal_by(author: Str) -> Proposal {
 pub fn reviewer(called: Str, teams: [Str], absences: [Absence] = []) -> Reviewer {
   schedule = Schedule { free_days: weekdays, absences: copy absences }
   Reviewer { name: name(called), teams: teams.map(team => name(team)), schedule }
+}
+
+pub fn policy(available_days: Days, teams: [(Str, Headcount)]) -> Policy {
+  Policy {
+    available_days,
+    quorums: teams.map(((team, needs)) => Quorum { team: name(team), needs }),
+  }
 }

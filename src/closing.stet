@@ -1,0 +1,153 @@
+// The earliest date on which a proposal can close.
+import time { Date, DayNumber }
+import ./availability { Days }
+import ./names { Name }
+import ./proposals { Proposal }
+import ./reviewers { Reviewer, Roster }
+
+pub type Headcount = Int where it >= 1
+pub data Quorum { team: Name, needs: Headcount }
+
+// With no team to wait for, a proposal would be accepted before anyone had seen it.
+pub type Quorums = List<Quorum> where it.size > 0, "must require a team"
+
+// The chance to respond that one kind of proposal requires.
+pub data Policy { available_days: Days, quorums: Quorums }
+
+pub spec fn counts(
+  reviewer: Reviewer,
+  team: Name,
+  proposal: Proposal,
+  days: Days,
+  day: Int,
+) -> Bool {
+  reviewer.teams.has(team)
+    and reviewer.is_impartial(proposal)
+    and reviewer.has_had_turn(proposal, days, day)
+}
+
+pub spec fn headcount(
+  reviewers: [Reviewer],
+  team: Name,
+  proposal: Proposal,
+  days: Days,
+  day: Int,
+) -> Int {
+  reviewers.count(reviewer => counts(reviewer, team, proposal, days, day))
+}
+
+// Whether enough reviewers from every required team have had their turn by `day`.
+pub spec fn may_close(roster: Roster, policy: Policy, proposal: Proposal, day: Int) -> Bool {
+  every quorum in policy.quorums {
+    headcount(roster.reviewers, quorum.team, proposal, policy.available_days, day) >= quorum.needs
+  }
+}
+
+// Returns the earliest date on which enough reviewers from every required team have had their turn,
+// supposing that nobody else responds. Returns none if there's no such date. Objections don't move
+// this date: they prevent acceptance.
+pub fn closing_date(roster: Roster, policy: Policy, proposal: Proposal) -> Date? {
+  claim every day: DayNumber {
+    (result is some(closes) and closes.day_number() <= day)
+      == may_close(roster, policy, proposal, day)
+  }
+
+  var latest = proposal.announced.day_number()
+  for at, quorum in policy.quorums {
+    invariant every day: DayNumber {
+      (latest <= day)
+        == (proposal.announced.day_number() <= day and every met in policy.quorums[..at] {
+          headcount(roster.reviewers, met.team, proposal, policy.available_days, day) >= met.needs
+        })
+    }
+
+    latest = max(latest, try quorum_day(roster, quorum, proposal, policy.available_days))
+  }
+
+  prove every day: DayNumber {
+    if may_close(roster, policy, proposal, day) { proposal.announced.day_number() <= day }
+  } by {
+    if may_close(roster, policy, proposal, day) {
+      never_closes_unseen(roster, policy, proposal, day)
+    }
+  }
+
+  proof time.date_round_trip_from_day(latest)
+  Date.from_day_number(latest)
+}
+
+// Returns the first day on which enough of one team have had their turn.
+fn quorum_day(roster: Roster, quorum: Quorum, proposal: Proposal, days: Days) -> DayNumber? {
+  claim every day: DayNumber {
+    (result is some(first) and first <= day)
+      == (headcount(roster.reviewers, quorum.team, proposal, days, day) >= quorum.needs)
+  }
+
+  nth_earliest(turn_days(roster.reviewers, quorum.team, proposal, days), quorum.needs)
+}
+
+// Returns the day from which each member of the team counts, leaving out those who never will.
+fn turn_days(reviewers: [Reviewer], team: Name, proposal: Proposal, days: Days) -> List<DayNumber> {
+  claim every day: DayNumber {
+    result.count(turn => turn <= day) == headcount(reviewers, team, proposal, days, day)
+  }
+
+  var turns = List<DayNumber>()
+  for at, reviewer in reviewers {
+    invariant every day: DayNumber {
+      turns.count(turn => turn <= day) == headcount(reviewers[..at], team, proposal, days, day)
+    }
+
+    if not reviewer.teams.has(team) or reviewer.exclusion(proposal) is not none { continue }
+    if reviewer.turn_day(proposal, days) is some(turn) { turns.push(turn) }
+  }
+
+  turns
+}
+
+fn nth_earliest(turns: [DayNumber], n: Headcount) -> DayNumber? {
+  claim every day: DayNumber {
+    (result is some(nth) and nth <= day) == (turns.count(turn => turn <= day) >= n)
+  }
+
+  in_order = turns.sorted()
+  prove every day: DayNumber {
+    (n <= in_order.size and in_order[n - 1] <= day) == (in_order.count(turn => turn <= day) >= n)
+  } by {
+    sorted_count(in_order, n, day)
+  }
+
+  in_order.get(n - 1)
+}
+
+proof fn sorted_count(turns: [DayNumber], n: Int, day: Int) {
+  require n >= 1,
+    every i in 0..turns.size {
+      every j in 0..i { turns[j] <= turns[i] }
+    }
+
+  claim (n <= turns.size and turns[n - 1] <= day) == (turns.count(turn => turn <= day) >= n)
+
+  if n <= turns.size {
+    if turns[n - 1] <= day {
+      prove turns[..n].count(turn => turn <= day) == n
+    } else {
+      prove turns[n - 1..].count(turn => turn <= day) == 0
+    }
+  }
+}
+
+// However the policy is set, a proposal can't close until it has been announced, and someone other
+// than its authors has responded or been available.
+pub proof fn never_closes_unseen(roster: Roster, policy: Policy, proposal: Proposal, day: Int) {
+  require may_close(roster, policy, proposal, day)
+  claim proposal.announced.day_number() <= day
+  claim any reviewer in roster.reviewers {
+    not proposal.authors.has(reviewer.name)
+      and (proposal.has_response(reviewer.name, day)
+        or reviewer.schedule.available_between(proposal.announced.day_number(), day) > 0)
+  }
+
+  prove headcount(roster.reviewers, policy.quorums[0].team, proposal, policy.available_days, day)
+    > 0
+}

@@ -1,0 +1,49 @@
+import ./helpers { away, january, name, policy, proposal_by, reviewer }
+import ./proposals { Response }
+
+// Their turns end on January 21, 8, 9 and 14.
+fn volunteers() -> Roster {
+  Roster([
+    reviewer("cy", ["security"], [away(5, 15)]),
+    reviewer("ann", ["security"]),
+    reviewer("bob", ["security"], [away(5, 5)]),
+    reviewer("dee", ["legal"], [away(5, 8)]),
+  ])
+}
+
+fn closes(needs: [(Str, Headcount)], proposal: Proposal) -> Date? {
+  closing_date(volunteers(), policy(3, needs), proposal)
+}
+
+test "a team waits for as many of its members as it needs, and no more" {
+  expect closes([("security", 1)], proposal_by("zed")) == january(8)
+  expect closes([("security", 2)], proposal_by("zed")) == january(9)
+  expect closes([("security", 3)], proposal_by("zed")) == january(21)
+  expect closes([("security", 4)], proposal_by("zed")) is none
+}
+
+test "the slowest required team sets the date" {
+  expect closes([("legal", 1), ("security", 2)], proposal_by("zed")) == january(14)
+  expect closes([("legal", 1), ("security", 3)], proposal_by("zed")) == january(21)
+  expect closes([("legal", 1), ("design", 1)], proposal_by("zed")) is none
+}
+
+test "an author doesn't count, even by responding" {
+  responses = [Response { by: name("ann"), on: january(4) }]
+  expect closes([("security", 1)], Proposal { ..proposal_by("zed"), responses }) == january(4)
+  expect closes([("security", 1)], Proposal { ..proposal_by("Ann"), responses }) == january(9)
+  expect closes([("legal", 1)], proposal_by("dee")) is none
+}
+
+test "responding twice, or naming a team twice, doesn't make two reviewers" {
+  roster = Roster([reviewer("bob", ["legal", "legal"])])
+  response = Response { by: name("bob"), on: january(5) }
+  proposal = Proposal { ..proposal_by("zed"), responses: [response, response] }
+  expect closing_date(roster, policy(3, [("legal", 2)]), proposal) is none
+}
+
+test "reviewers whose turns end on the same day all count, in each of their teams" {
+  roster = Roster([reviewer("bob", ["legal", "security"]), reviewer("cy", ["legal"])])
+  expect closing_date(roster, policy(3, [("legal", 2), ("security", 1)]), proposal_by("zed"))
+    == january(8)
+}
