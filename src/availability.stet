@@ -107,3 +107,9 @@ proof fn none_available(schedule: Schedule, start: Int, from: Int, end: Int) {
   require from <= end, every day in from..end { not schedule.is_available(day) }
   claim schedule.available_between(start, end) == schedule.available_between(start, from)
 }
+
+pub proof fn absences_never_add_days(before: Schedule, after: Schedule, start: Int, end: Int) {
+  require after.free_days == before.free_days
+  require every absence in before.absences { after.absences.has(absence) }
+  claim after.available_between(start, end) <= before.available_between(start, end)
+}

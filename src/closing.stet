@@ -151,3 +151,70 @@ pub proof fn never_closes_unseen(roster: Roster, policy: Policy, proposal: Propo
   prove headcount(roster.reviewers, policy.quorums[0].team, proposal, policy.available_days, day)
     > 0
 }
+
+// Whether `after` is the same reviewer, with all the same absences and perhaps more.
+pub spec fn has_more_absences(before: Reviewer, after: Reviewer) -> Bool {
+  after.name == before.name
+    and after.teams == before.teams
+    and after.conflicts == before.conflicts
+    and after.schedule.free_days == before.schedule.free_days
+    and every absence in before.schedule.absences { after.schedule.absences.has(absence) }
+}
+
+// Adding absences never makes a proposal close sooner, or lets one close that couldn't.
+pub proof fn absences_never_hasten(
+  before: Roster,
+  after: Roster,
+  policy: Policy,
+  proposal: Proposal,
+) {
+  require before.reviewers.size == after.reviewers.size
+  require every i, reviewer in before.reviewers { has_more_absences(reviewer, after.reviewers[i]) }
+  claim if closing_date(after, policy, proposal) is some(later) {
+    closing_date(before, policy, proposal) is some(sooner)
+      and sooner.day_number() <= later.day_number()
+  }
+
+  if closing_date(after, policy, proposal) is some(later) {
+    prove may_close(after, policy, proposal, later.day_number())
+    prove every quorum in policy.quorums {
+      headcount(before.reviewers, quorum.team, proposal, policy.available_days, later.day_number())
+        >= quorum.needs
+    } by {
+      fewer_count(
+        before.reviewers,
+        after.reviewers,
+        quorum.team,
+        proposal,
+        policy.available_days,
+        later.day_number(),
+      )
+    }
+
+    prove may_close(before, policy, proposal, later.day_number())
+  }
+}
+
+proof fn fewer_count(
+  before: [Reviewer],
+  after: [Reviewer],
+  team: Name,
+  proposal: Proposal,
+  days: Days,
+  day: Int,
+) {
+  require before.size == after.size
+  require every i, reviewer in before { has_more_absences(reviewer, after[i]) }
+  claim headcount(after, team, proposal, days, day) <= headcount(before, team, proposal, days, day)
+
+  if before.size > 0 {
+    last = before.size - 1
+    fewer_count(before[..last], after[..last], team, proposal, days, day)
+    availability.absences_never_add_days(
+      before[last].schedule,
+      after[last].schedule,
+      proposal.announced.day_number(),
+      day,
+    )
+  }
+}

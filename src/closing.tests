@@ -47,3 +47,15 @@ test "reviewers whose turns end on the same day all count, in each of their team
   expect closing_date(roster, policy(3, [("legal", 2), ("security", 1)]), proposal_by("zed"))
     == january(8)
 }
+
+test "an absence delays the date only if it takes a free day before the turn is over" {
+  closes_with = each((away(5, 5), 9), (away(7, 8), 12), (away(1, 4), 8), (away(8, 30), 8))
+  roster = Roster([reviewer("bob", ["legal"], [closes_with.0])])
+  expect closing_date(roster, policy(3, [("legal", 1)]), proposal_by("zed"))
+    == january(closes_with.1)
+}
+
+test "a team doesn't stop waiting for members who are all away" {
+  roster = Roster([reviewer("bob", ["legal"]), reviewer("cy", ["legal"], [away(1, 31)])])
+  expect closing_date(roster, policy(3, [("legal", 2)]), proposal_by("zed")) == january(35)
+}
