@@ -1,0 +1,101 @@
+// How far one required team has got, and who it's still waiting for.
+import time { Date, DayNumber }
+import ./availability { Days }
+import ./closing { Headcount, Quorum, counts, headcount }
+import ./names { Name }
+import ./proposals { Proposal }
+import ./reviewers { Exclusion, Reviewer, Roster }
+
+// `counts_from` is the date on which their turn will be over, or none if only a response can end
+// it.
+pub data Awaited { name: Name, days_had: Int, counts_from: Date? }
+pub data Excluded { name: Name, reason: Exclusion }
+
+// The lists are in the roster's order.
+pub data TeamProgress {
+  team: Name,
+  needs: Headcount,
+  counted: List<Name>,
+  awaited: List<Awaited>,  // everyone who could fill a place that's still empty
+  excluded: List<Excluded>,
+}
+
+// Whether the reviewer is a member who could count, but doesn't yet.
+pub spec fn is_pending(
+  reviewer: Reviewer,
+  team: Name,
+  proposal: Proposal,
+  days: Days,
+  day: Int,
+) -> Bool {
+  reviewer.teams.has(team)
+    and reviewer.is_impartial(proposal)
+    and not reviewer.has_had_turn(proposal, days, day)
+}
+
+// Whether this names exactly the members who count on `day`, and if they're too few, exactly those
+// who are pending.
+pub spec fn TeamProgress.is_accurate(
+  self,
+  roster: Roster,
+  quorum: Quorum,
+  proposal: Proposal,
+  days: Days,
+  day: Int,
+) -> Bool {
+  counted = roster.reviewers.filter(each => counts(each, quorum.team, proposal, days, day))
+  pending = roster.reviewers.filter(each => is_pending(each, quorum.team, proposal, days, day))
+  @team == quorum.team
+    and @needs == quorum.needs
+    and @counted == counted.map(each => each.name)
+    and if counted.size >= quorum.needs {
+      @awaited.size == 0
+    } else {
+      @awaited.map(each => each.name) == pending.map(each => each.name)
+    }
+}
+
+pub fn team_progress(
+  roster: Roster,
+  quorum: Quorum,
+  proposal: Proposal,
+  days: Days,
+  today: Date,
+) -> TeamProgress {
+  claim result.is_accurate(roster, quorum, proposal, days, today.day_number())
+
+  var counted = List<Name>(), awaited = List<Awaited>(), excluded = List<Excluded>()
+  for at, reviewer in roster.reviewers {
+    invariant counted
+      == roster.reviewers[..at]
+        .filter(each => counts(each, quorum.team, proposal, days, today.day_number()))
+        .map(each => each.name)
+    invariant awaited.map(each => each.name)
+      == roster.reviewers[..at]
+        .filter(each => is_pending(each, quorum.team, proposal, days, today.day_number()))
+        .map(each => each.name)
+
+    if not reviewer.teams.has(quorum.team) { continue }
+    if reviewer.exclusion(proposal) is some(reason) {
+      excluded.push(Excluded { name: reviewer.name, reason })
+      continue
+    }
+
+    turn = reviewer.turn_day(proposal, days)
+    if turn is some(day) and day <= today.day_number() {
+      counted.push(reviewer.name)
+    } else {
+      awaited.push(Awaited {
+        name: reviewer.name,
+        days_had: reviewer.schedule.count_available(
+          proposal.announced.day_number(),
+          today.day_number(),
+        ),
+        counts_from: turn.map(day => Date.from_day_number(day)),
+      })
+    }
+  }
+
+  if counted.size >= quorum.needs { awaited.clear() }
+  TeamProgress { team: quorum.team, needs: quorum.needs, counted, awaited, excluded }
+}

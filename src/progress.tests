@@ -1,0 +1,44 @@
+import ./helpers { away, january, name, proposal_by, reviewer }
+import ./availability { Schedule }
+
+fn security_on(day: Int, needs: Headcount) -> TeamProgress {
+  roster = Roster([
+    reviewer("ann", ["security"]),
+    reviewer("bob", ["security"]),
+    reviewer("cy", ["security"], [away(6, 15)]),
+    reviewer("dee", ["legal"]),
+    Reviewer { ..reviewer("eve", ["security"]), conflicts: [name("maps")] },
+    Reviewer { ..reviewer("fay", ["security"]), schedule: Schedule { free_days: [] } },
+  ])
+
+  team_progress(
+    roster,
+    Quorum { team: name("security"), needs },
+    proposal_by("ann"),
+    3,
+    january(day),
+  )
+}
+
+test "a team that's short awaits every member who could still count" {
+  expect security_on(8, needs: 2) == TeamProgress {
+    team: name("security"),
+    needs: 2,
+    counted: [name("bob")],
+    awaited: [
+      Awaited { name: name("cy"), days_had: 1, counts_from: january(20) },
+      Awaited { name: name("fay"), days_had: 0, counts_from: none },
+    ],
+    excluded: [
+      Excluded { name: name("ann"), reason: :author },
+      Excluded { name: name("eve"), reason: :conflict },
+    ],
+  }
+}
+
+test "a reviewer is still awaited during their last available day" {
+  expect security_on(7, needs: 1).awaited[0]
+    == Awaited { name: name("bob"), days_had: 2, counts_from: january(8) }
+}
+
+test "a team that has enough awaits nobody" { expect security_on(8, needs: 1).awaited == [] }
