@@ -1,0 +1,38 @@
+import ./helpers { january, name, policy, proposal_by, reviewer }
+
+// Bob's turn is over on January 8.
+fn decide_on(day: Int, proposal: Proposal) -> Decision {
+  decide(Roster([reviewer("bob", ["legal"])]), policy(3, [("legal", 1)]), proposal, january(day))
+}
+
+fn objected_by(person: Str, on: Int, withdrawn: Date? = none) -> Proposal {
+  objections = [Objection { by: name(person), on: january(on), withdrawn }]
+  Proposal { ..proposal_by("ann"), objections }
+}
+
+test "silence is consent from the closing date on" {
+  expect decide_on(each(1, 4, 7), proposal_by("ann")).status == :open
+  expect decide_on(each(8, 50), proposal_by("ann")).status == :accepted
+}
+
+test "a proposal whose only reviewer is its author is stalled" {
+  decision = decide_on(50, proposal_by("bob"))
+  expect decision.status == :stalled and decision.closes is none
+}
+
+test "anyone's objection blocks, even if it's late or dated in the future" {
+  decision = decide_on(20, objected_by(each("bob", "ann", "stranger"), on: each(4, 15, 9000)))
+  expect decision.status == :objected and decision.open_objections.size == 1
+}
+
+test "withdrawing an objection lifts it, but doesn't cut the period short" {
+  expect decide_on(11, objected_by("cy", on: 5, withdrawn: january(12))).status == :objected
+  expect decide_on(12, objected_by("cy", on: 5, withdrawn: january(12))).status == :accepted
+  expect decide_on(7, objected_by("cy", on: 5, withdrawn: january(6))).status == :open
+}
+
+test "withdrawing one objection leaves the others open" {
+  var proposal = objected_by("cy", on: 5, withdrawn: january(6))
+  proposal.objections.push(Objection { by: name("cy"), on: january(5), withdrawn: none })
+  expect decide_on(20, proposal).status == :objected
+}
