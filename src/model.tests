@@ -1,0 +1,141 @@
+// Compares the library with a slow model that's written from SPEC.md, and goes a date at a time.
+import random { Rng }
+import time { Date }
+import ./availability { Absence, Schedule, Weekday }
+import ./closing { Policy, Quorum }
+import ./decision { Status, decide }
+import ./helpers { away, january, name }
+import ./names { Name }
+import ./proposals { Objection, Proposal, Response }
+import ./reviewers { Reviewer, Roster }
+
+data World { reviewers: List<Reviewer>, policy: Policy, proposal: Proposal }
+
+// Absences end by day 50, and four weeks more give four days to anyone who's ever free.
+const horizon = 90
+
+fn World.days_had(self, reviewer: Reviewer, today: Date) -> Int {
+  @proposal.announced.through(today).count(date => {
+    is_free = reviewer.schedule.free_days.has(Weekday.all[date.weekday() - 1])
+    is_away = reviewer.schedule.absences.any(absence => absence.from <= date and date <= absence.to)
+    date != @proposal.announced and date != today and is_free and not is_away
+  })
+}
+
+fn World.has_had_turn(self, reviewer: Reviewer, today: Date) -> Bool {
+  @proposal.responses.any(response => response.by == reviewer.name and response.on <= today)
+    or @proposal.objections.any(
+      objection => objection.by == reviewer.name and objection.on <= today
+    )
+    or @days_had(reviewer, today) >= @policy.available_days
+}
+
+fn World.members(self, team: Name) -> List<Reviewer> {
+  @reviewers.filter(reviewer => {
+    is_involved =
+      @proposal.authors.any(author => author == reviewer.name or reviewer.conflicts.has(author))
+    reviewer.teams.has(team) and not is_involved and not reviewer.conflicts.has(@proposal.app)
+  })
+}
+
+fn World.is_short(self, quorum: Quorum, today: Date) -> Bool {
+  @members(quorum.team).count(reviewer => @has_had_turn(reviewer, today)) < quorum.needs
+}
+
+fn World.closes(self) -> Date? {
+  for day in 1..horizon {
+    if not @policy.quorums.any(quorum => @is_short(quorum, january(day))) { return january(day) }
+  }
+
+  none
+}
+
+fn World.status(self, today: Date) -> Status {
+  for objection in @proposal.objections {
+    if (objection.withdrawn else january(horizon)) > today { return :objected }
+  }
+
+  if not @policy.quorums.any(quorum => @is_short(quorum, today)) { return :accepted }
+  if @closes() is none { :stalled } else { :open }
+}
+
+fn any_of(edit rng: Rng, choices: [Str]) -> Name { name(choices[rng.below(choices.size)]) }
+
+fn any_absence(edit rng: Rng) -> Absence {
+  from = rng.below(35)
+  away(from, from + rng.below(15))
+}
+
+fn any_world(edit rng: Rng) -> World {
+  people = ["ann", "bob", "cy", "dee", "eve", "fay", "stranger"]
+  teams = ["legal", "security"]
+  reviewers = people[..6].map(person => Reviewer {
+    name: name(person),
+    teams: List.filled_by(1 + rng.below(2), _ => any_of(edit rng, teams)),
+    schedule: Schedule {
+      free_days: List.filled_by(rng.below(7), _ => Weekday.all[rng.below(7)]),
+      absences: List.filled_by(rng.below(4), _ => any_absence(edit rng)),
+    },
+    conflicts: List.filled_by(rng.below(2), _ => any_of(edit rng, [
+      "maps", "chess", "ann", "stranger",
+    ])),
+  })
+
+  quorums = List.filled_by(1 + rng.below(2), _ => Quorum {
+    team: any_of(edit rng, teams),
+    needs: 1 + rng.below(2),
+  })
+
+  start = 1 + rng.below(14)
+  proposal = Proposal {
+    app: name("maps"),
+    authors: List.filled_by(1 + rng.below(2), _ => any_of(edit rng, people)),
+    announced: january(start),
+    responses: List.filled_by(rng.below(4), _ => Response {
+      by: any_of(edit rng, people),
+      on: january(start + rng.below(20)),
+    }),
+    objections: List.filled_by(rng.below(2), _ => {
+      on = start + rng.below(20)
+      withdrawn: Date? = if rng.below(3) == 0 { none } else { january(on + rng.below(9)) }
+      Objection { by: any_of(edit rng, people), on: january(on), withdrawn }
+    }),
+  }
+
+  World { reviewers, policy: Policy { available_days: 1 + rng.below(4), quorums }, proposal }
+}
+
+test "a decision agrees with the model" (seed: u64) {
+  var rng = random.new(seed)
+  world = any_world(edit rng)
+  today = january(rng.below(50))
+  decided = decide(Roster(world.reviewers), world.policy, world.proposal, today)
+  expect decided.closes == world.closes()
+  expect decided.status == world.status(today)
+  for i, quorum in world.policy.quorums {
+    awaited = world.members(quorum.team)
+      .filter(member => world.is_short(quorum, today) and not world.has_had_turn(member, today))
+    expect decided.teams[i].awaited.map(each => each.name) == awaited.map(each => each.name)
+    for j, member in awaited {
+      reported = decided.teams[i].awaited[j]
+      expect reported.days_had == world.days_had(member, today)
+      expect reported.counts_from
+        == today.through(january(horizon)).filter(date => world.has_had_turn(member, date)).min()
+    }
+  }
+}
+
+test "another absence never brings the date forward" (seed: u64) {
+  var rng = random.new(seed), world = any_world(edit rng)
+  before = decide(Roster(world.reviewers), world.policy, world.proposal, january(20))
+  world.reviewers[rng.below(6)].schedule.absences.push(any_absence(edit rng))
+  after = decide(Roster(world.reviewers), world.policy, world.proposal, january(20))
+  expect (before.closes else january(horizon)) <= (after.closes else january(horizon))
+  expect before.status is :accepted or after.status is not :accepted
+}
+
+test "the generated worlds reach every status" {
+  var rng = random.new(1)
+  statuses = List.filled_by(200, _ => any_world(edit rng).status(january(20)))
+  for status in Status.all { expect statuses.count(each => each == status) >= 10 }
+}
