@@ -1,4 +1,5 @@
 // Counts the days on which one reviewer had a chance to look.
+import json { Json }
 import time { Date, DayNumber }
 
 pub type Weekday = mon | tue | wed | thu | fri | sat | sun
@@ -11,6 +12,8 @@ pub type Days = Int where it >= 1
 
 // Absences may overlap, and may come in any order.
 pub data Schedule { free_days: List<Weekday>, absences: List<Absence> = [] }
+
+Schedule is Json
 
 const last_day: DayNumber = 2_932_896  // 9999-12-31, where the calendar ends
 

@@ -1,4 +1,5 @@
 // The earliest date on which a proposal can close.
+import json { Json }
 import time { Date, DayNumber }
 import ./availability { Days }
 import ./names { Name }
@@ -13,6 +14,8 @@ pub type Quorums = List<Quorum> where it.size > 0, "must require a team"
 
 // The chance to respond that one kind of proposal requires.
 pub data Policy { available_days: Days, quorums: Quorums }
+
+Policy is Json
 
 pub spec fn counts(
   reviewer: Reviewer,

@@ -1,4 +1,5 @@
 // A proposal, and what people have said about it.
+import json { Json }
 import time { Date }
 import ./names { Name }
 
@@ -21,6 +22,8 @@ pub data Proposal {
     "a response can't come before the announcement",
     objections.all(objection => announced.day_number() <= objection.on.day_number()),
     "an objection can't come before the announcement"
+
+Proposal is Json
 
 // An objection is a response too, even if it's later withdrawn.
 pub spec fn Proposal.has_response(self, person: Name, day: Int) -> Bool {

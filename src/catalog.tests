@@ -1,0 +1,92 @@
+import ./helpers { away, january, name, policy, proposal_by }
+import ./proposals { Objection, Response }
+
+const bob = `{"name": "Bob", "teams": ["legal"], "free_days": ["sat"], "conflicts": ["chess"],`
+  + ` "absences": [{"from": "2027-01-05", "to": "2027-01-09"}]}`
+
+const listing =
+  `{"name": "listing", "available_days": 3, "quorums": [{"team": "legal", "needs": 1}]}`
+
+const add_maps = `{"id": "p1", "kind": "Listing", "app": "maps", "authors": ["ann"],`
+  + ` "announced": "2027-01-04", "responses": [{"by": "bob", "on": "2027-01-06"}],`
+  + ` "objections": [{"by": "cy", "on": "2027-01-07", "withdrawn": "2027-01-08"}]}`
+
+fn valid() -> Text {
+  "\{\"reviewers\": [{bob}], \"kinds\": [{listing}], \"proposals\": [{add_maps}]}"
+}
+
+// Returns the message for the valid file, once a part of it has been replaced.
+fn refusal(part: Str, replacement: Str) -> Text {
+  _ = Catalog.from_json(valid().replace(part, replacement)) catch e { return e.message }
+  "it was accepted"
+}
+
+test "every field is read" {
+  catalog = Catalog.from_json(valid())
+  expect catalog.roster.reviewers == [
+    Reviewer {
+      name: name("bob"),
+      teams: [name("legal")],
+      schedule: Schedule { free_days: [:sat], absences: [away(5, 9)] },
+      conflicts: [name("chess")],
+    },
+  ]
+  expect catalog.dockets == [
+    Docket {
+      id: name("p1"),
+      kind: name("listing"),
+      policy: policy(3, [("legal", 1)]),
+      proposal: Proposal {
+        ..proposal_by("ann"),
+        responses: [Response { by: name("bob"), on: january(6) }],
+        objections: [Objection { by: name("cy"), on: january(7), withdrawn: january(8) }],
+      },
+    },
+  ]
+}
+
+test "names have to be unique, and kinds have to exist" {
+  expect refusal(bob, "{bob}, {bob.replace("Bob", "bob ")}") == "reviewer bob is listed twice"
+  expect refusal(listing, "{listing}, {listing}") == "kind listing is listed twice"
+  expect refusal(add_maps, "{add_maps}, {add_maps}") == "proposal p1 is listed twice"
+  expect refusal("Listing", "removal") == "proposal p1 has the unknown kind removal"
+}
+
+test "a misspelled or repeated field can't hide an objection or an absence" {
+  expect refusal("objections", "objection")
+    == `"proposals[0]": line 1: objection isn't allowed here. Did you mean objections?`
+  expect refusal("absences", "absence")
+    == `"reviewers[0]": line 1: absence isn't allowed here. Did you mean absences?`
+  expect refusal(`-08"}]`, `-08"}], "objections": []`) == `"proposals[0].objections": appears twice`
+}
+
+test "dates have to be real, and in order" {
+  expect refusal("01-04", "02-30") == `"proposals[0].announced": must be a date, such as 2026-01-02`
+  expect refusal("01-09", "01-04")
+    == `"reviewers[0].absences[0]": an absence can't end before it begins`
+  expect refusal("01-06", "01-03")
+    == `"proposals[0]": a response can't come before the announcement`
+  expect refusal("01-07", "01-03")
+    == `"proposals[0]": an objection can't come before the announcement`
+  expect refusal("01-08", "01-06")
+    == `"proposals[0].objections[0]": an objection can't be withdrawn before it's made`
+}
+
+test "a proposal needs an author, and a kind has to give someone a chance" {
+  expect refusal(`["ann"]`, "[]") == `"proposals[0].authors": must name an author`
+  expect refusal(": 3", ": 0") == `"kinds[0].available_days": must be at least 1`
+  expect refusal(": 1", ": 0") == `"kinds[0].quorums[0].needs": must be at least 1`
+  expect refusal(`{"team": "legal", "needs": 1}`, "") == `"kinds[0].quorums": must require a team`
+}
+
+test "a damaged file is read or refused, and never panics" (position: u16, new_byte: u8?) {
+  var source = valid().into_bytes()
+  index = Int(position) % source.size
+  if new_byte is some(byte) { source[index] = byte } else { source.truncate(index) }
+  _ = Catalog.from_json(source) catch e {
+    expect not e.message.is_empty()
+    return
+  }
+
+  expect new_byte is not none
+}
