@@ -1,0 +1,49 @@
+#!/usr/bin/env python3
+"""Runs the built program on a catalog far larger than a real one, and checks every date."""
+import json
+import os
+import subprocess
+from datetime import date, timedelta
+
+REVIEWERS, ABSENCES, PROPOSALS, TEAMS = 2000, 100, 1000, 10
+ANNOUNCED = date(2027, 1, 4)
+
+
+def day(n):
+    return str(ANNOUNCED + timedelta(n))
+
+
+def reviewer(i):
+    # One in seven is on indefinite leave. The rest are away every other day, listed latest first.
+    absences = [{"from": day(2 * n + 1), "to": day(2 * n + 1)} for n in reversed(range(ABSENCES))]
+    if i % 7 == 0:
+        absences.append({"from": day(0), "to": "9999-12-31"})
+    free_days = ["mon", "tue", "wed", "thu", "fri", "sat", "sun"]
+    return {"name": f"r{i}", "teams": [f"t{i % TEAMS}"], "free_days": free_days, "absences": absences}
+
+
+def kind(days):
+    quorums = [{"team": f"t{(days + n) % TEAMS}", "needs": 100} for n in range(2)]
+    return {"name": f"k{days}", "available_days": days, "quorums": quorums}
+
+
+def proposal(i):
+    return {"id": f"p{i}", "kind": f"k{1 + i % 50}", "app": "a", "authors": [f"r{i}"], "announced": day(0)}
+
+
+with open("large.json", "w") as file:
+    json.dump({
+        "reviewers": [reviewer(i) for i in range(REVIEWERS)],
+        "kinds": [kind(days) for days in range(1, 51)],
+        "proposals": [proposal(i) for i in range(PROPOSALS)],
+    }, file)
+
+command = [os.environ["PROGRAM"], "large.json", "--today", day(50)]
+reports = subprocess.run(command, check=True, capture_output=True, text=True).stdout.split("\n\n")
+assert len(reports) == PROPOSALS
+for i, report in enumerate(reports):
+    days = 1 + i % 50
+    closes = 2 * days + 1
+    status = "accepted" if closes <= 50 else "open"
+    expected = [f"p{i} (k{days} of a): {status}", f"  earliest closing date: {day(closes)}"]
+    assert report.splitlines()[:2] == expected, report
