@@ -7,8 +7,16 @@ pub type Name { key: Text }
 
 // Returns none if the text is blank, or has a character that could disguise a line of a report.
 pub fn Name.of(text: Str) -> Name? {
-  key = unicode.name_key(text)
-  if key.is_empty() or key.chars.any(c => c.is_unsafe_to_print()) { return none }
+  // Names are pasted from chats and web pages, which add invisible characters and unusual spaces.
+  var visible = ""
+  for c in unicode.trim(text).chars {
+    if unicode.is_default_ignorable(c) { continue }
+    if c.is_unsafe_to_print() { return none }
+    visible.push_char(c)
+  }
+
+  key = unicode.name_key(unicode.words(visible).join(" "))
+  if key.is_empty() { return none }
   Name { key }
 }
 
@@ -43,4 +51,10 @@ test "case, outer spaces and the way an accent was typed don't matter" {
   expect "{Name.of("Zoë Lee") else panic("that's a name")}" == "zoë lee"
 }
 
-expect Name.of(each("", "  ", "ann\nbob", "a\u{1b}[2J")) is none
+test "invisible characters and the kind of space don't make another name" {
+  pasted = each("ann lee\u{200b}", "\u{202a}ann lee\u{202c}", "ann\u{a0}lee", "ann  lee")
+  expect Name.of(pasted) == Name.of("ann lee")
+  expect Name.of("ann lee") != Name.of("annlee")
+}
+
+expect Name.of(each("", "  ", "\u{200b}", "ann\nbob", "a\u{1b}[2J")) is none
