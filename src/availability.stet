@@ -28,6 +28,11 @@ table weekday_at(days_since_thursday: Int) -> Weekday {
   else => :wed
 }
 
+// The code and its claims share `weekday_at`, so this ties it to the standard calendar.
+pub proof fn weekdays_match_calendar(date: Date) {
+  claim Int(weekday_at(date.day_number().floor_mod(7))) + 1 == date.weekday()
+}
+
 pub spec fn Schedule.is_available(self, day: Int) -> Bool {
   @free_days.has(weekday_at(day.floor_mod(7))) and every absence in @absences {
     not absence.from.day_number() <= day <= absence.to.day_number()

@@ -25,6 +25,8 @@ pub fn decide(roster: Roster, policy: Policy, proposal: Proposal, today: Date) -
         objection.withdrawn is some(date) and date.day_number() <= today.day_number()
       })
 
+  claim never panics
+  claim terminates
   claim result.closes == closing_date(roster, policy, proposal)
   claim result.teams.size == policy.quorums.size
   claim every i, quorum in policy.quorums {
