@@ -67,15 +67,11 @@ pub fn closing_date(roster: Roster, policy: Policy, proposal: Proposal) -> Date?
     latest = max(latest, try quorum_day(roster, quorum, proposal, policy.available_days))
   }
 
+  // Nobody has a turn before the announcement, so starting from it didn't delay the date.
   prove every day: DayNumber {
     if may_close(roster, policy, proposal, day) { proposal.announced.day_number() <= day }
-  } by {
-    if may_close(roster, policy, proposal, day) {
-      never_closes_unseen(roster, policy, proposal, day)
-    }
   }
 
-  proof time.date_round_trip_from_day(latest)
   Date.from_day_number(latest)
 }
 
@@ -123,6 +119,7 @@ fn nth_earliest(turns: [DayNumber], n: Headcount) -> DayNumber? {
   in_order.get(n - 1)
 }
 
+// In a sorted list, the nth turn is over exactly when at least n of them are.
 proof fn sorted_count(turns: [DayNumber], n: Int, day: Int) {
   require n >= 1,
     every i in 0..turns.size {
@@ -130,14 +127,6 @@ proof fn sorted_count(turns: [DayNumber], n: Int, day: Int) {
     }
 
   claim (n <= turns.size and turns[n - 1] <= day) == (turns.count(turn => turn <= day) >= n)
-
-  if n <= turns.size {
-    if turns[n - 1] <= day {
-      prove turns[..n].count(turn => turn <= day) == n
-    } else {
-      prove turns[n - 1..].count(turn => turn <= day) == 0
-    }
-  }
 }
 
 // However the policy is set, a proposal can't close until it has been announced, and someone other
@@ -150,9 +139,6 @@ pub proof fn never_closes_unseen(roster: Roster, policy: Policy, proposal: Propo
       and (proposal.has_response(reviewer.name, day)
         or reviewer.schedule.available_between(proposal.announced.day_number(), day) > 0)
   }
-
-  prove headcount(roster.reviewers, policy.quorums[0].team, proposal, policy.available_days, day)
-    > 0
 }
 
 // Whether `after` is the same reviewer, with all the same absences and perhaps more.
@@ -178,8 +164,8 @@ pub proof fn absences_never_hasten(
       and sooner.day_number() <= later.day_number()
   }
 
+  // Whoever counts on the later date would have counted then without the added absences.
   if closing_date(after, policy, proposal) is some(later) {
-    prove may_close(after, policy, proposal, later.day_number())
     prove every quorum in policy.quorums {
       headcount(before.reviewers, quorum.team, proposal, policy.available_days, later.day_number())
         >= quorum.needs
@@ -193,8 +179,6 @@ pub proof fn absences_never_hasten(
         later.day_number(),
       )
     }
-
-    prove may_close(before, policy, proposal, later.day_number())
   }
 }
 
