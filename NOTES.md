@@ -23,3 +23,19 @@ SPEC.md leaves these open. Each says what the program does today.
 5. Adding an absence never makes a proposal close sooner.
 6. Nobody counts twice for a team, and nothing is accepted before anyone has had a turn.
 7. If my team is still short and I could count but don't yet, I'm listed as awaited.
+
+## Other rules
+- Names are the same if they differ only in case, spacing, invisible characters or how an accent was
+  typed, and they're shown in lower case. A blank name, or one with a control character, is refused.
+- Authors, apps and conflicts aren't checked against any list, so a name that's really misspelled is
+  taken for someone else's. The report lists who was excluded, so that this can be seen.
+- A response from someone who isn't a reviewer is allowed, and counts for nothing.
+- A response counts even if the reviewer was away, and an objection still counts as a response after
+  it's withdrawn.
+- An objection doesn't move the closing date, and withdrawing it doesn't start a new period.
+- A response or a withdrawal that's dated after today takes effect on its date. An objection that's
+  dated after today blocks at once.
+- A team with too few members who may count, or with none, stalls the proposal. What it needs is
+  never lowered to fit.
+- The whole catalog is refused if a reviewer, kind or proposal is listed twice, a proposal's kind is
+  unknown, or a response or an objection is dated before the announcement.
