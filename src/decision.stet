@@ -14,8 +14,8 @@ pub type Status =
 pub data Decision {
   status: Status,
   closes: Date?,
-  open_objections: List<Objection>,
-  teams: List<TeamProgress>,  // one for each of the policy's quorums, in the same order
+  open_objections: List<Objection>,  // in the proposal's order
+  teams: List<TeamProgress>,         // one for each of the policy's quorums, in the same order
 }
 
 pub fn decide(roster: Roster, policy: Policy, proposal: Proposal, today: Date) -> Decision {
@@ -28,6 +28,8 @@ pub fn decide(roster: Roster, policy: Policy, proposal: Proposal, today: Date) -
   claim never panics
   claim terminates
   claim result.closes == closing_date(roster, policy, proposal)
+  claim result.open_objections
+    == proposal.objections.filter(objection => not objection.is_withdrawn_by(today.day_number()))
   claim result.teams.size == policy.quorums.size
   claim every i, quorum in policy.quorums {
     result.teams[i].is_accurate(roster, quorum, proposal, policy.available_days, today.day_number())

@@ -36,3 +36,17 @@ test "withdrawing one objection leaves the others open" {
   proposal.objections.push(Objection { by: name("cy"), on: january(5), withdrawn: none })
   expect decide_on(20, proposal).status == :objected
 }
+
+test "every open objection is listed, and no withdrawn one" {
+  objections = [
+    Objection { by: name("cy"), on: january(5), withdrawn: january(6) },
+    Objection { by: name("dee"), on: january(9), withdrawn: january(21) },
+    Objection { by: name("eve"), on: january(5), withdrawn: january(20) },
+    Objection { by: name("cy"), on: january(7), withdrawn: none },
+  ]
+
+  proposal = Proposal { ..proposal_by("ann"), objections: copy objections[..] }
+  expect decide_on(5, proposal).open_objections == proposal.objections
+  expect decide_on(20, proposal).open_objections == [objections[1], objections[3]]
+  expect decide_on(21, proposal).open_objections == [objections[3]]
+}

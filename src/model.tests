@@ -50,11 +50,12 @@ fn World.closes(self) -> Date? {
   none
 }
 
-fn World.status(self, today: Date) -> Status {
-  for objection in @proposal.objections {
-    if (objection.withdrawn else january(horizon)) > today { return :objected }
-  }
+fn World.open_objections(self, today: Date) -> List<Objection> {
+  @proposal.objections.filter(objection => (objection.withdrawn else january(horizon)) > today)
+}
 
+fn World.status(self, today: Date) -> Status {
+  if not @open_objections(today).is_empty() { return :objected }
   if not @policy.quorums.any(quorum => @is_short(quorum, today)) { return :accepted }
   if @closes() is none { :stalled } else { :open }
 }
@@ -95,7 +96,7 @@ fn any_world(edit rng: Rng) -> World {
       by: any_of(edit rng, people),
       on: january(start + rng.below(20)),
     }),
-    objections: List.filled_by(rng.below(2), _ => {
+    objections: List.filled_by(rng.below(2) * (1 + rng.below(3)), _ => {
       on = start + rng.below(20)
       withdrawn: Date? = if rng.below(3) == 0 { none } else { january(on + rng.below(9)) }
       Objection { by: any_of(edit rng, people), on: january(on), withdrawn }
@@ -112,6 +113,7 @@ test "a decision agrees with the model" (seed: u64) {
   decided = decide(Roster(world.reviewers), world.policy, world.proposal, today)
   expect decided.closes == world.closes()
   expect decided.status == world.status(today)
+  expect decided.open_objections == world.open_objections(today)
   for i, quorum in world.policy.quorums {
     awaited = world.members(quorum.team)
       .filter(member => world.is_short(quorum, today) and not world.has_had_turn(member, today))
@@ -138,4 +140,13 @@ test "the generated worlds reach every status" {
   var rng = random.new(1)
   statuses = List.filled_by(200, _ => any_world(edit rng).status(january(20)))
   for status in Status.all { expect statuses.count(each => each == status) >= 10 }
+}
+
+test "the generated worlds mix open and withdrawn objections" {
+  var rng = random.new(1)
+  worlds = List.filled_by(200, _ => any_world(edit rng))
+  mixed = worlds.count(
+    world => 0 < world.open_objections(january(20)).size < world.proposal.objections.size
+  )
+  expect mixed >= 10
 }

@@ -42,9 +42,13 @@ pub fn Proposal.first_response(self, person: Name) -> time.DayNumber? {
   (responded + objected).min()
 }
 
+pub spec fn Objection.is_withdrawn_by(self, day: Int) -> Bool {
+  @withdrawn is some(date) and date.day_number() <= day
+}
+
 // An objection's own date isn't looked at, so one that's misdated into the future still blocks.
 pub fn Objection.is_open(self, today: Date) -> Bool {
-  claim result == not (@withdrawn is some(date) and date.day_number() <= today.day_number())
+  claim result == not @is_withdrawn_by(today.day_number())
 
   withdrawn = @withdrawn else return true
   today.is_before(withdrawn)
