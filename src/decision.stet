@@ -1,5 +1,5 @@
 // The library's main call, which says where a proposal stands on a given date.
-import time { Date }
+import time { Date, DayNumber }
 import ./closing { Policy, closing_date, may_close }
 import ./progress { TeamProgress, team_progress }
 import ./proposals { Objection, Proposal }
@@ -25,6 +25,19 @@ pub fn decide(roster: Roster, policy: Policy, proposal: Proposal, today: Date) -
         objection.withdrawn is some(date) and date.day_number() <= today.day_number()
       })
 
+  spec is_objected = any objection in proposal.objections {
+    not objection.is_withdrawn_by(today.day_number())
+  }
+
+  spec can_close = any day: DayNumber { may_close(roster, policy, proposal, day) }
+
+  claim (result.status is :objected) == is_objected
+  claim (result.status is :stalled) == (not is_objected and not can_close)
+  claim (result.status is :open)
+    == (not is_objected
+      and can_close
+      and not may_close(roster, policy, proposal, today.day_number()))
+
   claim never panics
   claim terminates
   claim result.closes == closing_date(roster, policy, proposal)
@@ -45,6 +58,11 @@ pub fn decide(roster: Roster, policy: Policy, proposal: Proposal, today: Date) -
   teams = policy.quorums.map(
     quorum => team_progress(roster, quorum, proposal, policy.available_days, today)
   )
+
+  prove is_objected == (open_objections.size > 0)
+  prove if closes is some(date) { may_close(roster, policy, proposal, date.day_number()) }
+  prove can_close == (closes is not none)
+
   status = status_on(today, closes, is_objected: not open_objections.is_empty())
   Decision { status, closes, open_objections, teams }
 }
@@ -53,4 +71,36 @@ fn status_on(today: Date, closes: Date?, is_objected: Bool) -> Status {
   if is_objected { return :objected }
   date = closes else return :stalled
   if today.is_before(date) { :open } else { :accepted }
+}
+
+// Maintainers who are told that a proposal is open can come back on its closing date. If nothing
+// has changed, it's accepted from then on, and they've missed no earlier date.
+pub proof fn open_is_worth_waiting_for(
+  roster: Roster,
+  policy: Policy,
+  proposal: Proposal,
+  today: Date,
+  later: Date,
+) {
+  require today.day_number() <= later.day_number()
+  require decide(roster, policy, proposal, today).status is :open
+  claim decide(roster, policy, proposal, today).closes is some(closes)
+    and today.day_number() < closes.day_number()
+    and (decide(roster, policy, proposal, later).status is :accepted)
+      == (closes.day_number() <= later.day_number())
+}
+
+// Maintainers who are told that a proposal is accepted or stalled never get another answer just by
+// asking later.
+pub proof fn accepted_and_stalled_last(
+  roster: Roster,
+  policy: Policy,
+  proposal: Proposal,
+  today: Date,
+  later: Date,
+) {
+  require today.day_number() <= later.day_number()
+  require decide(roster, policy, proposal, today).status is :accepted | :stalled
+  claim decide(roster, policy, proposal, later).status
+    == decide(roster, policy, proposal, today).status
 }

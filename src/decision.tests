@@ -20,6 +20,12 @@ test "a proposal whose only reviewer is its author is stalled" {
   expect decision.status == :stalled and decision.closes is none
 }
 
+test "an open objection is reported ahead of a stall, which shows once it's withdrawn" {
+  proposal = Proposal { ..objected_by("cy", on: 5, withdrawn: january(12)), authors: [name("bob")] }
+  expect decide_on(11, proposal).status == :objected
+  expect decide_on(12, proposal).status == :stalled
+}
+
 test "anyone's objection blocks, even if it's late or dated in the future" {
   decision = decide_on(20, objected_by(each("bob", "ann", "stranger"), on: each(4, 15, 9000)))
   expect decision.status == :objected and decision.open_objections.size == 1

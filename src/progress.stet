@@ -63,6 +63,8 @@ pub fn team_progress(
   today: Date,
 ) -> TeamProgress {
   claim result.is_accurate(roster, quorum, proposal, days, today.day_number())
+  claim result.counted.size
+    == headcount(roster.reviewers, quorum.team, proposal, days, today.day_number())
 
   var counted = List<Name>(), awaited = List<Awaited>(), excluded = List<Excluded>()
   for at, reviewer in roster.reviewers {
