@@ -33,8 +33,24 @@ pub spec fn is_pending(
     and not reviewer.has_had_turn(proposal, days, day)
 }
 
+// Whether this gives the available days that the reviewer has had by `day`, and the first date on
+// which they'll have had their turn.
+pub spec fn Awaited.is_accurate(
+  self,
+  reviewer: Reviewer,
+  proposal: Proposal,
+  days: Days,
+  day: Int,
+) -> Bool {
+  @days_had == reviewer.schedule.available_between(proposal.announced.day_number(), day)
+    and every other: DayNumber {
+      (@counts_from is some(first) and first.day_number() <= other)
+        == reviewer.has_had_turn(proposal, days, other)
+    }
+}
+
 // Whether this names exactly the members who count on `day`, and if they're too few, exactly those
-// who are pending.
+// who are pending, each with their own days and date.
 pub spec fn TeamProgress.is_accurate(
   self,
   roster: Roster,
@@ -52,6 +68,7 @@ pub spec fn TeamProgress.is_accurate(
       @awaited.size == 0
     } else {
       @awaited.map(each => each.name) == pending.map(each => each.name)
+        and every i, reviewer in pending { @awaited[i].is_accurate(reviewer, proposal, days, day) }
     }
 }
 
@@ -66,6 +83,12 @@ pub fn team_progress(
   claim result.counted.size
     == headcount(roster.reviewers, quorum.team, proposal, days, today.day_number())
 
+  // Nobody is chased who has had all of their days, or is given a date that has already come.
+  claim every each in result.awaited {
+    0 <= each.days_had < days
+      and (each.counts_from is not some(date) or today.day_number() < date.day_number())
+  }
+
   var counted = List<Name>(), awaited = List<Awaited>(), excluded = List<Excluded>()
   for at, reviewer in roster.reviewers {
     invariant counted
@@ -76,6 +99,11 @@ pub fn team_progress(
       == roster.reviewers[..at]
         .filter(each => is_pending(each, quorum.team, proposal, days, today.day_number()))
         .map(each => each.name)
+    invariant every i, each in roster.reviewers[..at].filter(
+      each => is_pending(each, quorum.team, proposal, days, today.day_number())
+    ) {
+      awaited[i].is_accurate(each, proposal, days, today.day_number())
+    }
 
     if not reviewer.teams.has(quorum.team) { continue }
     if reviewer.exclusion(proposal) is some(reason) {

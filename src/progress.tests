@@ -1,5 +1,6 @@
 import ./helpers { away, january, name, proposal_by, reviewer }
 import ./availability { Schedule }
+import ./proposals { Response }
 
 fn security_on(day: Int, needs: Headcount) -> TeamProgress {
   roster = Roster([
@@ -42,3 +43,28 @@ test "a reviewer is still awaited during their last available day" {
 }
 
 test "a team that has enough awaits nobody" { expect security_on(8, needs: 1).awaited == [] }
+
+test "a response that's dated after today is the date from which its reviewer counts" {
+  roster = Roster([reviewer("bob", ["legal"]), reviewer("cy", ["legal"], [away(5, 15)])])
+  responses = [
+    Response { by: name("bob"), on: january(9) },
+    Response { by: name("cy"), on: january(9) },
+  ]
+  proposal = Proposal { ..proposal_by("ann"), responses }
+  expect team_progress(
+    roster,
+    Quorum { team: name("legal"), needs: 1 },
+    proposal,
+    3,
+    january(6),
+  ).awaited
+    == [
+      Awaited { name: name("bob"), days_had: 1, counts_from: january(8) },
+      Awaited { name: name("cy"), days_had: 0, counts_from: january(9) },
+    ]
+}
+
+test "nobody has had a day until the day after the announcement is over" {
+  expect security_on(each(1, 4, 5), needs: 1).awaited[0]
+    == Awaited { name: name("bob"), days_had: 0, counts_from: january(8) }
+}
