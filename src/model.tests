@@ -6,6 +6,7 @@ import ./closing { Policy, Quorum }
 import ./decision { Status, decide }
 import ./helpers { away, january, name }
 import ./names { Name }
+import ./progress { Excluded }
 import ./proposals { Objection, Proposal, Response }
 import ./reviewers { Reviewer, Roster }
 
@@ -36,6 +37,15 @@ fn World.members(self, team: Name) -> List<Reviewer> {
       @proposal.authors.any(author => author == reviewer.name or reviewer.conflicts.has(author))
     reviewer.teams.has(team) and not is_involved and not reviewer.conflicts.has(@proposal.app)
   })
+}
+
+fn World.excluded(self, team: Name) -> List<Excluded> {
+  @reviewers
+    .filter(reviewer => reviewer.teams.has(team) and not @members(team).has(reviewer))
+    .map(reviewer => Excluded {
+      name: reviewer.name,
+      reason: if @proposal.authors.has(reviewer.name) { :author } else { :conflict },
+    })
 }
 
 fn World.is_short(self, quorum: Quorum, today: Date) -> Bool {
@@ -115,6 +125,10 @@ test "a decision agrees with the model" (seed: u64) {
   expect decided.status == world.status(today)
   expect decided.open_objections == world.open_objections(today)
   for i, quorum in world.policy.quorums {
+    counted = world.members(quorum.team).filter(member => world.has_had_turn(member, today))
+    expect decided.teams[i].counted == counted.map(each => each.name)
+    expect decided.teams[i].excluded == world.excluded(quorum.team)
+
     awaited = world.members(quorum.team)
       .filter(member => world.is_short(quorum, today) and not world.has_had_turn(member, today))
     expect decided.teams[i].awaited.map(each => each.name) == awaited.map(each => each.name)

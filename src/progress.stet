@@ -33,6 +33,11 @@ pub spec fn is_pending(
     and not reviewer.has_had_turn(proposal, days, day)
 }
 
+// Whether the reviewer is a member who can never count toward this proposal.
+pub spec fn is_ruled_out(reviewer: Reviewer, team: Name, proposal: Proposal) -> Bool {
+  reviewer.teams.has(team) and not reviewer.is_impartial(proposal)
+}
+
 // Whether this gives the available days that the reviewer has had by `day`, and the first date on
 // which they'll have had their turn.
 pub spec fn Awaited.is_accurate(
@@ -50,7 +55,8 @@ pub spec fn Awaited.is_accurate(
 }
 
 // Whether this names exactly the members who count on `day`, and if they're too few, exactly those
-// who are pending, each with their own days and date.
+// who are pending, each with their own days and date. It also has to name exactly those who are
+// ruled out, where an author who has a conflict too is called an author.
 pub spec fn TeamProgress.is_accurate(
   self,
   roster: Roster,
@@ -61,9 +67,12 @@ pub spec fn TeamProgress.is_accurate(
 ) -> Bool {
   counted = roster.reviewers.filter(each => counts(each, quorum.team, proposal, days, day))
   pending = roster.reviewers.filter(each => is_pending(each, quorum.team, proposal, days, day))
+  ruled_out = roster.reviewers.filter(each => is_ruled_out(each, quorum.team, proposal))
   @team == quorum.team
     and @needs == quorum.needs
     and @counted == counted.map(each => each.name)
+    and @excluded.map(each => each.name) == ruled_out.map(each => each.name)
+    and @excluded.all(each => (each.reason is :author) == proposal.authors.has(each.name))
     and if counted.size >= quorum.needs {
       @awaited.size == 0
     } else {
@@ -104,6 +113,11 @@ pub fn team_progress(
     ) {
       awaited[i].is_accurate(each, proposal, days, today.day_number())
     }
+
+    invariant excluded.map(each => each.name)
+      == roster.reviewers[..at]
+        .filter(each => is_ruled_out(each, quorum.team, proposal))
+        .map(each => each.name)
 
     if not reviewer.teams.has(quorum.team) { continue }
     if reviewer.exclusion(proposal) is some(reason) {

@@ -68,3 +68,10 @@ test "nobody has had a day until the day after the announcement is over" {
   expect security_on(each(1, 4, 5), needs: 1).awaited[0]
     == Awaited { name: name("bob"), days_had: 0, counts_from: january(8) }
 }
+
+test "the excluded are listed even when the team has enough" {
+  expect security_on(8, needs: 1).excluded == [
+    Excluded { name: name("ann"), reason: :author },
+    Excluded { name: name("eve"), reason: :conflict },
+  ]
+}
