@@ -143,3 +143,38 @@ pub fn team_progress(
   if counted.size >= quorum.needs { awaited.clear() }
   TeamProgress { team: quorum.team, needs: quorum.needs, counted, awaited, excluded }
 }
+
+// Whatever the rule for counting is, a team's count is of different people, and none is an author.
+pub proof fn counted_are_other_people(
+  roster: Roster,
+  quorum: Quorum,
+  proposal: Proposal,
+  days: Days,
+  today: Date,
+) {
+  spec counted = team_progress(roster, quorum, proposal, days, today).counted
+
+  claim every name in counted { not proposal.authors.has(name) }
+  claim every i, name in counted {
+    every j in 0..i { counted[j] != name }
+  }
+}
+
+// A team that's short accounts for each of its members, so nobody is forgotten.
+pub proof fn nobody_is_overlooked(
+  roster: Roster,
+  quorum: Quorum,
+  proposal: Proposal,
+  days: Days,
+  today: Date,
+  member: Reviewer,
+) {
+  require roster.reviewers.has(member), member.teams.has(quorum.team)
+
+  spec team = team_progress(roster, quorum, proposal, days, today)
+
+  claim team.counted.size >= quorum.needs
+    or team.counted.has(member.name)
+    or team.awaited.map(each => each.name).has(member.name)
+    or team.excluded.map(each => each.name).has(member.name)
+}

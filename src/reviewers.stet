@@ -20,6 +20,10 @@ pub type Roster { pub readonly reviewers: List<Reviewer> }
 pub data RepeatedReviewer { name: Name }
 
 pub fn Roster.new(take reviewers: List<Reviewer>) -> Roster {
+  claim succeeds == every i, reviewer in old reviewers {
+    every j in 0..i { (old reviewers)[j].name != reviewer.name }
+  }
+
   claim if succeeds { result.reviewers == old reviewers }
 
   if names.find_repeated(reviewers.map(reviewer => reviewer.name)) is some(name) {
