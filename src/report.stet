@@ -1,10 +1,15 @@
 // Words a decision for the maintainers.
+import time { Date }
 import ./availability { Days }
 import ./catalog { Docket }
 import ./decision { Decision }
-import ./progress { Awaited, TeamProgress }
+import ./names { Name }
+import ./progress { Awaited, Excluded, TeamProgress }
+import ./proposals { Objection }
 
 pub fn describe(docket: Docket, decided: Decision) -> Text {
+  claim result.bytes == report_lines(docket, decided)
+
   var text = "{docket.id} ({docket.kind} of {docket.proposal.app}): {decided.status.name}\n"
   if decided.closes is some(date) {
     text.add("  earliest closing date: {date}\n")
@@ -12,19 +17,50 @@ pub fn describe(docket: Docket, decided: Decision) -> Text {
     text.add("  no closing date: too few reviewers will get a turn\n")
   }
 
-  for objection in decided.open_objections {
+  spec heading = text.bytes
+  for at, objection in decided.open_objections {
+    invariant text.bytes
+      == heading + decided.open_objections[..at].flat_map(each => objection_line(each))
+
     text.add("  open objection from {objection.by}, dated {objection.on}\n")
   }
 
-  for team in decided.teams { text.add(describe_team(team, docket.policy.available_days)) }
+  days = docket.policy.available_days
+  spec above_teams = text.bytes
+  for at, team in decided.teams {
+    invariant text.bytes
+      == above_teams + decided.teams[..at].flat_map(each => team_lines(each, days))
+
+    text.add(describe_team(team, days))
+  }
+
   text
 }
 
 fn describe_team(team: TeamProgress, days: Days) -> Text {
+  claim result.bytes == team_lines(team, days)
+
   var text = "  {team.team}: {team.counted.size} counted, {team.needs} needed\n"
-  for name in team.counted { text.add("    counted: {name}\n") }
-  for awaited in team.awaited { text.add("    awaited: {describe_awaited(awaited, days)}\n") }
-  for excluded in team.excluded {
+  spec heading = text.bytes
+  for at, name in team.counted {
+    invariant text.bytes == heading + team.counted[..at].flat_map(each => counted_line(each))
+
+    text.add("    counted: {name}\n")
+  }
+
+  spec above_awaited = text.bytes
+  for at, awaited in team.awaited {
+    invariant text.bytes
+      == above_awaited + team.awaited[..at].flat_map(each => awaited_line(each, days))
+
+    text.add("    awaited: {describe_awaited(awaited, days)}\n")
+  }
+
+  spec above_excluded = text.bytes
+  for at, excluded in team.excluded {
+    invariant text.bytes
+      == above_excluded + team.excluded[..at].flat_map(each => excluded_line(each))
+
     text.add("    excluded: {excluded.name} ({excluded.reason.name})\n")
   }
 
@@ -39,4 +75,40 @@ fn describe_awaited(awaited: Awaited, days: Days) -> Text {
   }
 
   "{awaited.name} ({awaited.days_had} of {days.with_noun("day", "days")}, {outlook})"
+}
+
+// The report's layout, which the code above is proved to follow. Each item of each list has a line.
+pub spec fn report_lines(docket: Docket, decided: Decision) -> [u8] {
+  "{docket.id} ({docket.kind} of {docket.proposal.app}): {decided.status.name}\n".bytes
+    + closing_line(decided.closes)
+    + decided.open_objections.flat_map(each => objection_line(each))
+    + decided.teams.flat_map(each => team_lines(each, docket.policy.available_days))
+}
+
+spec fn closing_line(closes: Date?) -> [u8] {
+  date = closes else return "  no closing date: too few reviewers will get a turn\n".bytes
+  "  earliest closing date: {date}\n".bytes
+}
+
+spec fn objection_line(objection: Objection) -> [u8] {
+  "  open objection from {objection.by}, dated {objection.on}\n".bytes
+}
+
+spec fn team_lines(team: TeamProgress, days: Days) -> [u8] {
+  "  {team.team}: {team.counted.size} counted, {team.needs} needed\n".bytes
+    + team.counted.flat_map(each => counted_line(each))
+    + team.awaited.flat_map(each => awaited_line(each, days))
+    + team.excluded.flat_map(each => excluded_line(each))
+}
+
+spec fn counted_line(name: Name) -> [u8] { "    counted: {name}\n".bytes }
+
+spec fn awaited_line(awaited: Awaited, days: Days) -> [u8] {
+  start = "    awaited: {awaited.name} ({awaited.days_had} of {days.with_noun("day", "days")}".bytes
+  date = awaited.counts_from else return start + ", counts only by responding)\n".bytes
+  start + ", counts from {date})\n".bytes
+}
+
+spec fn excluded_line(excluded: Excluded) -> [u8] {
+  "    excluded: {excluded.name} ({excluded.reason.name})\n".bytes
 }

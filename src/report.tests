@@ -1,6 +1,6 @@
 import ./decision { decide }
 import ./helpers { away, january, name, policy, proposal_by, reviewer }
-import ./proposals { Objection, Proposal, Response }
+import ./proposals { Proposal, Response }
 import ./reviewers { Reviewer, Roster }
 
 fn report_on(day: Int, roster: Roster, docket: Docket) -> Text {
