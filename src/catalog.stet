@@ -32,8 +32,37 @@ data ProposalEntry { id: Name, kind: Name, proposal: Flat<Proposal> }
 CatalogFile is Json
 
 pub fn Catalog.from_json(source: [u8]) -> Catalog {
+  claim if succeeds {
+    any json.decode_strict<CatalogFile>(decoded) returned file {
+      decoded == source and result == catalog_in(file)
+    }
+  }
+
   // Unknown fields are refused, since a misspelled "objections" would otherwise be silence.
   file = json.decode_strict<CatalogFile>(source) catch e { fail InvalidCatalog { message: "{e}" } }
+  catalog_in(file)
+}
+
+fn catalog_in(file: CatalogFile) -> Catalog {
+  // A file is refused only for a name that's listed twice, or a kind that isn't listed.
+  claim succeeds
+    == (are_different(file.reviewers.map(entry => entry.name))
+      and are_different(file.kinds.map(entry => entry.name))
+      and are_different(file.proposals.map(entry => entry.id))
+      and every entry in file.proposals {
+        any kind in file.kinds { kind.name == entry.kind }
+      })
+
+  // Nothing in the file is lost or changed, and each proposal gets the policy of its own kind.
+  claim if succeeds {
+    result.roster.reviewers.size == file.reviewers.size
+      and every i, entry in file.reviewers { entry.is_read_as(result.roster.reviewers[i]) }
+  }
+
+  claim if succeeds {
+    result.dockets.size == file.proposals.size
+      and every i, entry in file.proposals { entry.is_read_as(result.dockets[i], file.kinds) }
+  }
 
   roster = Roster(file.reviewers.map(entry => Reviewer {
     name: entry.name,
@@ -68,4 +97,24 @@ pub fn Catalog.from_json(source: [u8]) -> Catalog {
 
 fn listed_twice(what: Str, name: Name) -> InvalidCatalog {
   InvalidCatalog { message: "{what} {name} is listed twice" }
+}
+
+spec fn are_different(listed: [Name]) -> Bool {
+  every i, name in listed {
+    every j in 0..i { listed[j] != name }
+  }
+}
+
+spec fn ReviewerEntry.is_read_as(self, reviewer: Reviewer) -> Bool {
+  reviewer.name == @name
+    and reviewer.teams == @teams
+    and reviewer.conflicts == @conflicts
+    and reviewer.schedule == @schedule.value
+}
+
+spec fn ProposalEntry.is_read_as(self, docket: Docket, kinds: [KindEntry]) -> Bool {
+  docket.id == @id
+    and docket.kind == @kind
+    and docket.proposal == @proposal.value
+    and any kind in kinds { kind.name == @kind and docket.policy == kind.policy.value }
 }

@@ -45,6 +45,66 @@ test "every field is read" {
   ]
 }
 
+test "every entry of every list is read, and each proposal gets its own kind" {
+  catalog = Catalog.from_json("""
+    \{"reviewers": [
+      \{"name": "cy", "teams": ["legal", "security"], "free_days": ["sun", "wed"],
+       "conflicts": ["chess", "ann"],
+       "absences": [\{"from": "2027-01-12", "to": "2027-01-12"},
+                    \{"from": "2027-01-05", "to": "2027-01-09"}]},
+      \{"name": "bob", "teams": [], "free_days": []}],
+     "kinds": [
+      {listing},
+      \{"name": "removal", "available_days": 5,
+       "quorums": [\{"team": "security", "needs": 2}, \{"team": "legal", "needs": 3}]}],
+     "proposals": [
+      \{"id": "p2", "kind": "removal", "app": "maps", "authors": ["dee", "ann"],
+       "announced": "2027-01-04",
+       "responses": [\{"by": "cy", "on": "2027-01-09"}, \{"by": "bob", "on": "2027-01-04"}],
+       "objections": [\{"by": "cy", "on": "2027-01-04", "withdrawn": "2027-01-04"},
+                      \{"by": "bob", "on": "2027-01-06", "withdrawn": null},
+                      \{"by": "eve", "on": "2027-01-05"}]},
+      \{"id": "p1", "kind": "listing", "app": "maps", "authors": ["ann"],
+       "announced": "2027-01-04"}]}
+    """)
+
+  expect catalog.roster.reviewers == [
+    Reviewer {
+      name: name("cy"),
+      teams: [name("legal"), name("security")],
+      schedule: Schedule { free_days: [:sun, :wed], absences: [away(12, 12), away(5, 9)] },
+      conflicts: [name("chess"), name("ann")],
+    },
+    Reviewer { name: name("bob"), teams: [], schedule: Schedule { free_days: [] } },
+  ]
+  expect catalog.dockets == [
+    Docket {
+      id: name("p2"),
+      kind: name("removal"),
+      policy: policy(5, [("security", 2), ("legal", 3)]),
+      proposal: Proposal {
+        ..proposal_by("ann"),
+        authors: [name("dee"), name("ann")],
+        responses: [
+          Response { by: name("cy"), on: january(9) },
+          Response { by: name("bob"), on: january(4) },
+        ],
+        objections: [
+          Objection { by: name("cy"), on: january(4), withdrawn: january(4) },
+          Objection { by: name("bob"), on: january(6), withdrawn: none },
+          Objection { by: name("eve"), on: january(5), withdrawn: none },
+        ],
+      },
+    },
+    Docket {
+      id: name("p1"),
+      kind: name("listing"),
+      policy: policy(3, [("legal", 1)]),
+      proposal: proposal_by("ann"),
+    },
+  ]
+}
+
 test "names have to be unique, and kinds have to exist" {
   expect refusal(bob, "{bob}, {bob.replace("Bob", "bob ")}") == "reviewer bob is listed twice"
   expect refusal(listing, "{listing}, {listing}") == "kind listing is listed twice"
