@@ -20,23 +20,36 @@ fn report_error(exit_code: u8, message: Str) -> u8 {
   io.report(exit_code, "objection-periods: {system.unquoted_line(message)}")
 }
 
+spec fn report_on(catalog: Catalog, at: Int, today: Date) -> [u8] {
+  docket = catalog.dockets.get(at) else return []
+  gap = if at > 0 { "\n".bytes } else { "".bytes }
+  gap + report.report_lines(docket, decide(catalog.roster, docket.policy, docket.proposal, today))
+}
+
+fn print_reports(catalog: Catalog, today: Date) fails io.Error {
+  // Each proposal is reported once, in the file's order, with a blank line between reports.
+  claim if succeeds {
+    io.printed()
+      == range_list(0, catalog.dockets.size).flat_map(at => report_on(catalog, at, today))
+  }
+
+  io.with_stdout(print => {
+    for i, docket in catalog.dockets {
+      if i > 0 { print("\n") }
+      print(report.describe(docket, decide(catalog.roster, docket.policy, docket.proposal, today)))
+    }
+  })
+}
+
 fn main() -> u8 {
   options = cli.read<Options>("objection-periods") catch e { return cli.report(e) }
   source = io.reader_or_stdin(options.file.path()).read_all() catch e {
     return report_error(2, "{e}")
   }
 
-  Catalog { roster, dockets } = Catalog.from_json(source) catch e {
-    return report_error(1, e.message)
-  }
-
+  catalog = Catalog.from_json(source) catch e { return report_error(1, e.message) }
   today = options.today else time.date(Clock.now())
-  io.with_stdout(print => {
-    for i, docket in dockets {
-      if i > 0 { print("\n") }
-      print(report.describe(docket, decide(roster, docket.policy, docket.proposal, today)))
-    }
-  }) catch e {
+  print_reports(catalog, today) catch e {
     return report_error(3, "the output is incomplete: {e.text()}")
   }
 

@@ -28,6 +28,13 @@ test "a stalled proposal says who could still move it" with scenarios {
   })
 }
 
+test "a catalog with no proposals prints nothing" with scenarios {
+  with_tool(() => {
+    empty = `{"reviewers": [], "kinds": [], "proposals": []}`
+    expect run_command("-", input: empty) == CommandResult {}
+  })
+}
+
 test "each failure has its exit code, and prints no decision" with scenarios {
   with_tool(() => {
     expect run_command("-", input: demo.replace(`"102"`, `"101"`))
