@@ -26,7 +26,9 @@ SPEC.md leaves these open. Each says what the program does today.
 
 ## Other rules
 - Names are the same if they differ only in case, spacing, invisible characters or how an accent was
-  typed, and they're shown in lower case. A blank name, or one with a control character, is refused.
+  typed, and they're shown in lower case. The Turkish ı and İ are taken as i, since Sıla in capitals
+  is SILA. A blank name is refused, and so is one with a control character, other than whitespace
+  at either end.
 - Authors, apps and conflicts aren't checked against any list, so a name that's really misspelled is
   taken for someone else's. The report lists who was excluded, so that this can be seen.
 - A response from someone who isn't a reviewer is allowed, and counts for nothing.

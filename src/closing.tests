@@ -35,6 +35,12 @@ test "an author doesn't count, even by responding" {
   expect closes([("legal", 1)], proposal_by("dee")) is none
 }
 
+test "an author doesn't count because their Turkish name was typed in another case" {
+  (listed, author) = each(("İpek", "ipek"), ("Işık", "IŞIK"))
+  roster = Roster([reviewer(listed, ["legal"])])
+  expect closing_date(roster, policy(3, [("legal", 1)]), proposal_by(author)) is none
+}
+
 test "responding twice, or naming a team twice, doesn't make two reviewers" {
   roster = Roster([reviewer("bob", ["legal", "legal"])])
   response = Response { by: name("bob"), on: january(5) }

@@ -15,9 +15,22 @@ pub fn Name.of(text: Str) -> Name? {
     visible.push_char(c)
   }
 
-  key = unicode.name_key(unicode.words(visible).join(" "))
+  key = with_plain_i(unicode.name_key(unicode.words(visible).join(" ")))
   if key.is_empty() { return none }
   Name { key }
+}
+
+// Turkish pairs I with ı and İ with i, where other languages pair I with i. So all four have to be
+// one letter for case not to matter. In a key, İ is an i that's followed by a combining dot.
+fn with_plain_i(key: Str) -> Text {
+  var plain = ""
+  for c in key.chars {
+    if c == '\u{307}' and plain.ends_with("i") { continue }
+    plain.push_char(if c == 'ı' { 'i' } else { c })
+  }
+
+  // An accent that followed one of them may now join the i.
+  unicode.nfc(plain)
 }
 
 pub Name is Equal
@@ -49,6 +62,25 @@ test "case, outer spaces and the way an accent was typed don't matter" {
   expect Name.of("ZOË") == Name.of("zoe\u{308}")
   expect Name.of("Zoë") != Name.of("Zoe")
   expect "{Name.of("Zoë Lee") else panic("that's a name")}" == "zoë lee"
+}
+
+test "case doesn't matter in Turkish names, whichever way a keyboard pairs its i's" {
+  expect Name.of(each("IŞIK", "Işık", "ışık")) == Name.of("işik")
+  expect Name.of(each("İPEK", "İpek", "I\u{307}pek", "IPEK")) == Name.of("ipek")
+  expect Name.of(each("ı\u{302}", "İ\u{302}")) == Name.of("î")
+  expect Name.of("Żaneta") != Name.of("Zaneta")
+}
+
+test "every letter is the same name in each of its cases, and however it's composed" {
+  // No script that has cases lies above this range.
+  for code in 0..0x1f000 {
+    c = Char.of(u32(code)) else continue
+    if not unicode.is_letter(c) or unicode.upper_char(c) == unicode.lower_char(c) { continue }
+    text = "a{c}"
+    for spelling in [unicode.upper(text), unicode.lower(text), unicode.nfd(text)] {
+      expect Name.of(spelling) == Name.of(text)
+    }
+  }
 }
 
 test "invisible characters and the kind of space don't make another name" {
