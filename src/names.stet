@@ -90,3 +90,22 @@ test "invisible characters and the kind of space don't make another name" {
 }
 
 expect Name.of(each("", "  ", "\u{200b}", "ann\nbob", "a\u{1b}[2J")) is none
+expect Name.of(each("ann\n", "\tann", "ann\r\n")) == Name.of("ann")
+
+test "a name is safe to print, and is the same name when it's copied from a report" (text: Str) {
+  name = Name.of(text) else return
+  shown = "{name}"
+  for c in shown.chars { expect not c.is_unsafe_to_print() }
+  expect Name.of(shown) == name
+}
+
+test "no invisible character makes another name, wherever it's put" {
+  ranges = unicode.property_ranges("Default_Ignorable_Code_Point") else panic("Unicode has that")
+  expect ranges.size > 0
+  for range in ranges.chunks(2) {
+    for code in range[0]..=range[1] {
+      c = Char.of(u32(code)) else panic("a property's ranges hold characters")
+      expect Name.of("{c}zoe{c}\u{308} {c} lee{c}") == Name.of("Zoë Lee")
+    }
+  }
+}
