@@ -1,5 +1,6 @@
 // These tests run the real main on a simulated machine.
-import server/scenarios { CommandResult, run_command, start_command }
+import server/scenarios { CommandResult, run_command, start_command, wait }
+import ./helpers { date }
 
 const demo: Str = embed "../demo/catalog.json"
 const demo_report: Str = embed "../demo/2027-01-07.txt"
@@ -12,6 +13,18 @@ test "the demo is reported, from a file or from standard input" with scenarios {
   with_tool(() => {
     expect run_command("demo --today 2027-01-07") == CommandResult { stdout: demo_report }
     expect run_command("- --today 2027-01-07", input: demo) == CommandResult { stdout: demo_report }
+  })
+}
+
+test "without --today, a proposal is accepted at midnight in UTC, and no sooner" with scenarios {
+  with_tool(() => {
+    // The simulated clock starts on March 1, and Ann's two days are the 2nd and the 3rd.
+    catalog =
+      demo.replace(`["zed"], "announced": "2027-01-04"`, `["zed"], "announced": "2027-03-01"`)
+    wait(date("2027-03-04").start_of_day() - Clock.now() - 5s)
+    expect run_command("-", input: catalog).stdout.starts_with("101 (listing of maps): open\n")
+    wait(5s)
+    expect run_command("-", input: catalog).stdout.starts_with("101 (listing of maps): accepted\n")
   })
 }
 
