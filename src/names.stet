@@ -90,6 +90,7 @@ test "invisible characters and the kind of space don't make another name" {
 }
 
 expect Name.of(each("", "  ", "\u{200b}", "ann\nbob", "a\u{1b}[2J")) is none
+expect Name.of(each("a\u{7f}b", "a\u{85}b", "a\u{9b}2J", "a\u{2028}b", "a\u{2029}b")) is none
 expect Name.of(each("ann\n", "\tann", "ann\r\n")) == Name.of("ann")
 
 test "a name is safe to print, and is the same name when it's copied from a report" (text: Str) {
