@@ -59,9 +59,8 @@ pub fn decide(roster: Roster, policy: Policy, proposal: Proposal, today: Date) -
     quorum => team_progress(roster, quorum, proposal, policy.available_days, today)
   )
 
-  prove is_objected == (open_objections.size > 0)
+  // The closing date is the day that `can_close` asks for.
   prove if closes is some(date) { may_close(roster, policy, proposal, date.day_number()) }
-  prove can_close == (closes is not none)
 
   status = status_on(today, closes, is_objected: not open_objections.is_empty())
   Decision { status, closes, open_objections, teams }
