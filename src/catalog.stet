@@ -38,6 +38,10 @@ pub fn Catalog.from_json(source: [u8]) -> Catalog {
     }
   }
 
+  claim if fails {
+    json.decode_strict<CatalogFile> failed _ or catalog_in failed _
+  }
+
   // Unknown fields are refused, since a misspelled "objections" would otherwise be silence.
   file = json.decode_strict<CatalogFile>(source) catch e { fail InvalidCatalog { message: "{e}" } }
   catalog_in(file)
