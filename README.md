@@ -67,18 +67,41 @@ These hold for every roster, policy, proposal and date that the library is given
 - A proposal is accepted exactly when that date has come and every objection has been withdrawn.
 - Nothing closes before it's announced, or before someone other than its authors has responded or
   had an available day.
-- Adding absences never makes a proposal close sooner, or lets one close that couldn't.
-- Each team lists exactly the members who count. If they're too few, it awaits exactly the other
-  members who may count, and otherwise nobody.
-- `decide` always ends, and never panics.
+- Adding absences never makes a proposal close sooner, lets one close that couldn't, or gets one
+  accepted that wasn't. The two rosters that are compared list the same people in the same order.
+- A proposal is `objected` exactly when an objection is open, and exactly the open ones are listed.
+  With none open, it's `stalled` if there's no closing date, and `open` if that's still to come.
+- If nothing changes but the date, an `open` proposal is accepted from its closing date on and no
+  sooner, and an `accepted` or `stalled` one stays so.
+- Each team lists exactly the members who count, each once, and exactly those who are excluded, with
+  the reason. If too few count, it awaits exactly the other members, and otherwise nobody.
+- An awaited reviewer's days are the available days that they've had, which are fewer than they need.
+  Their date is the first on which they'll count, and there's none only if no date will do.
+- `decide` always ends, and never panics. A roster is refused only for a name that's on it twice.
+
+These hold for the command, unless it panics or runs out of memory:
+
+- Once the JSON has been decoded, the catalog has every reviewer and proposal unchanged, and each
+  proposal has its own kind's policy. It's refused then exactly when a reviewer, kind or proposal is
+  listed twice, or a proposal's kind is unknown.
+- A report has the decision's status and closing date, a line for each open objection, each team, and
+  each counted, awaited and excluded member, and nothing else.
+- Given a catalog and a date, it prints each proposal's report once, in the file's order, unless the
+  output is lost.
 
 ## What's only tested
 
-- Which spellings are the same name. The proofs begin once names have been put in their normal form.
-- Which of `objected`, `open` and `stalled` is given, and each awaited reviewer's days and date. These
-  are compared with a slow model on generated catalogs.
-- The lists of open objections and excluded members, reading the file, and the command's report.
+- Which spellings are the same name, and which are refused. The proofs begin once names have been put
+  in their normal form. The tests try every letter that has cases, and every invisible character.
+- Decoding the JSON, including the refusal of unknown fields.
+- How a name or a date is written in the report, since its proof uses the same code for that.
+- That the command uses the file and the date that it's given, or else today's date in UTC, and its
+  error messages and exit codes.
 - Size: 2,000 reviewers with 100 absences each, and 1,000 proposals, take about 3 seconds and 40 MB.
+  A script checks that catalog's statuses and dates. The time and memory were measured by hand.
+
+Whole decisions are also compared with a slow model on generated catalogs, in case a claim and the
+code share a mistake.
 
 The order of dates, and that a proposal has an author and a policy asks for at least one reviewer
 and one day, are checked at run time, when the values are made. [NOTES.md](NOTES.md) has the
