@@ -75,7 +75,7 @@ test "every letter is the same name in each of its cases, and however it's compo
   // No script that has cases lies above this range.
   for code in 0..0x1f000 {
     c = Char.of(u32(code)) else continue
-    if not unicode.is_letter(c) or unicode.upper_char(c) == unicode.lower_char(c) { continue }
+    if unicode.category(c).label is not "Lu" | "Ll" | "Lt" { continue }
     text = "a{c}"
     for spelling in [unicode.upper(text), unicode.lower(text), unicode.nfd(text)] {
       expect Name.of(spelling) == Name.of(text)
