@@ -7,8 +7,8 @@ library, with a small command that drives it.
 
 ## The command
 
-    stet build
-    tmp/main demo/catalog.json --today 2027-01-07
+    stet build src/objection-periods/main.stet -o tmp/objection-periods
+    tmp/objection-periods demo/catalog.json --today 2027-01-07
 
 That reports on each proposal in the file, as in:
 
@@ -52,9 +52,13 @@ For indefinite leave, end the absence on `9999-12-31`.
 
 ## The library
 
-Call `decide(roster, policy, proposal, today)` in src/decision.stet, as
-[demo/library.stet](demo/library.stet) does. It reads no files and no clock. `closing_date` in
-src/closing.stet gives just the date, and `Catalog.from_json` in src/catalog.stet reads the file above.
+In your own project, run `stet add DIR volunteers/objection_periods`, where DIR is this folder, and
+write `import volunteers/objection_periods`. [objection_periods.stet](objection_periods.stet) lists
+what that gives you.
+
+Call `decide(roster, policy, proposal, today)`, as [demo/library.stet](demo/library.stet) does. It
+reads no files and no clock. `closing_date` gives just the date, and `Catalog.from_json` reads the
+file above.
 
 ## What's proved
 

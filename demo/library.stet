@@ -1,11 +1,8 @@
 // Calls the library directly, with no file.
+import objection_periods {
+  Absence, Name, Policy, Proposal, Quorum, Reviewer, Roster, Schedule, decide,
+}
 import time { Date }
-import /src/availability { Absence, Schedule }
-import /src/closing { Policy, Quorum }
-import /src/decision { decide }
-import /src/names { Name }
-import /src/proposals { Proposal }
-import /src/reviewers { Reviewer, Roster }
 
 fn name(text: Str) -> Name { Name.of(text) else panic("that's a name") }
 fn date(text: Str) -> Date { Date.parse(text) else panic("that's a date") }

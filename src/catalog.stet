@@ -31,7 +31,7 @@ data ProposalEntry { id: Name, kind: Name, proposal: Flat<Proposal> }
 
 CatalogFile is Json
 
-pub fn Catalog.from_json(source: [u8]) -> Catalog {
+pub fn Catalog.from_json(source: [u8]) -> Catalog fails InvalidCatalog {
   claim if succeeds {
     any json.decode_strict<CatalogFile>(decoded) returned file {
       decoded == source and result == catalog_in(file)

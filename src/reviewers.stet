@@ -19,7 +19,7 @@ pub type Roster { pub readonly reviewers: List<Reviewer> }
 
 pub data RepeatedReviewer { name: Name }
 
-pub fn Roster.new(take reviewers: List<Reviewer>) -> Roster {
+pub fn Roster.new(take reviewers: List<Reviewer>) -> Roster fails RepeatedReviewer {
   claim succeeds == every i, reviewer in old reviewers {
     every j in 0..i { (old reviewers)[j].name != reviewer.name }
   }

@@ -31,15 +31,14 @@ def proposal(i):
     return {"id": f"p{i}", "kind": f"k{1 + i % 50}", "app": "a", "authors": [f"r{i}"], "announced": day(0)}
 
 
-with open("large.json", "w") as file:
-    json.dump({
-        "reviewers": [reviewer(i) for i in range(REVIEWERS)],
-        "kinds": [kind(days) for days in range(1, 51)],
-        "proposals": [proposal(i) for i in range(PROPOSALS)],
-    }, file)
+catalog = json.dumps({
+    "reviewers": [reviewer(i) for i in range(REVIEWERS)],
+    "kinds": [kind(days) for days in range(1, 51)],
+    "proposals": [proposal(i) for i in range(PROPOSALS)],
+})
 
-command = [os.environ["PROGRAM"], "large.json", "--today", day(50)]
-reports = subprocess.run(command, check=True, capture_output=True, text=True).stdout.split("\n\n")
+command = [os.environ["PROGRAM"], "-", "--today", day(50)]
+reports = subprocess.check_output(command, input=catalog, text=True).split("\n\n")
 assert len(reports) == PROPOSALS
 for i, report in enumerate(reports):
     days = 1 + i % 50

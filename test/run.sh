@@ -2,7 +2,11 @@
 # Runs the built program, $PROGRAM, on the demo and with the real clock.
 set -eu
 
-demo=$(dirname "$0")/../demo
+demo=$(cd "$(dirname "$0")/../demo" && pwd)
+scratch=$(mktemp -d)
+trap 'rm -rf "$scratch"' EXIT
+cd "$scratch"
+
 "$PROGRAM" "$demo/catalog.json" --today 2027-01-07 > out
 diff "$demo/2027-01-07.txt" out
 

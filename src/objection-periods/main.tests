@@ -1,9 +1,9 @@
 // These tests run the real main on a simulated machine.
 import server/scenarios { CommandResult, run_command, start_command, wait }
-import ./helpers { date }
+import /src/helpers { date }
 
-const demo: Str = embed "../demo/catalog.json"
-const demo_report: Str = embed "../demo/2027-01-07.txt"
+const demo: Str = embed "../../demo/catalog.json"
+const demo_report: Str = embed "../../demo/2027-01-07.txt"
 
 fn with_tool(scene: fn()) {
   scenarios.run(main, autostart: false, files: [("demo", demo)], scene)

@@ -1,11 +1,10 @@
 // objection-periods FILE [--today DATE]
 import cli
 import io
+import objection_periods { Catalog, decide }
 import system
 import time { Date }
-import ./catalog { Catalog }
-import ./decision { decide }
-import ./report
+import /src/report
 
 // Says when each proposal in a catalog file can close, and who is still awaited.
 data Options {

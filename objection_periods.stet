@@ -1,0 +1,64 @@
+// Decides when a catalog proposal has been open long enough for silence to mean consent.
+// This is all that other projects see. The code and its proofs are in src/.
+
+pub module
+
+import time { Date }
+import ./src/availability
+import ./src/catalog
+import ./src/closing
+import ./src/decision
+import ./src/names
+import ./src/progress
+import ./src/proposals
+import ./src/reviewers
+
+pub type Name = names.Name
+
+pub type Absence = availability.Absence
+pub type Days = availability.Days
+pub type Schedule = availability.Schedule
+pub type Weekday = availability.Weekday
+
+pub type Exclusion = reviewers.Exclusion
+pub type RepeatedReviewer = reviewers.RepeatedReviewer
+pub type Reviewer = reviewers.Reviewer
+pub type Roster = reviewers.Roster
+
+pub type Authors = proposals.Authors
+pub type Objection = proposals.Objection
+pub type Proposal = proposals.Proposal
+pub type Response = proposals.Response
+
+pub type Headcount = closing.Headcount
+pub type Policy = closing.Policy
+pub type Quorum = closing.Quorum
+pub type Quorums = closing.Quorums
+
+pub type Awaited = progress.Awaited
+pub type Excluded = progress.Excluded
+pub type TeamProgress = progress.TeamProgress
+
+pub type Decision = decision.Decision
+pub type Status = decision.Status
+
+pub type Catalog = catalog.Catalog
+pub type Docket = catalog.Docket
+pub type InvalidCatalog = catalog.InvalidCatalog
+
+// Says where a proposal stands on `today`, when it can close, and who is still awaited.
+pub fn decide(roster: Roster, policy: Policy, proposal: Proposal, today: Date) -> Decision {
+  claim result == decision.decide(roster, policy, proposal, today)
+  claim never panics
+  claim terminates
+
+  decision.decide(roster, policy, proposal, today)
+}
+
+// Returns just the closing date, or none if waiting won't close the proposal. An open objection
+// prevents acceptance even once that date has come, so ask `decide` before acting on it.
+pub fn closing_date(roster: Roster, policy: Policy, proposal: Proposal) -> Date? {
+  claim result == closing.closing_date(roster, policy, proposal)
+
+  closing.closing_date(roster, policy, proposal)
+}
