@@ -41,6 +41,22 @@ test "an author doesn't count because their Turkish name was typed in another ca
   expect closing_date(roster, policy(3, [("legal", 1)]), proposal_by(author)) is none
 }
 
+test "an author or a conflict isn't missed because another keyboard typed the name" {
+  (listed, typed) = each(
+    ("bob", "ｂｏｂ"),
+    ("ヤマダ", "ﾔﾏﾀﾞ"),
+    ("O'Brien", "O\u{2019}Brien"),
+    ("Anne-Marie", "Anne\u{2011}Marie"),
+  )
+
+  needs = policy(3, [("legal", 1)])
+  expect closing_date(Roster([reviewer(listed, ["legal"])]), needs, proposal_by(typed)) is none
+
+  rival = Reviewer { ..reviewer("cy", ["legal"]), conflicts: [name(listed)] }
+  proposal = Proposal { ..proposal_by("zed"), app: name(typed) }
+  expect closing_date(Roster([rival]), needs, proposal) is none
+}
+
 test "responding twice, or naming a team twice, doesn't make two reviewers" {
   roster = Roster([reviewer("bob", ["legal", "legal"])])
   response = Response { by: name("bob"), on: january(5) }
