@@ -110,3 +110,39 @@ test "no invisible character makes another name, wherever it's put" {
     }
   }
 }
+
+test "every character is the same name as the plain form that Unicode gives it" {
+  // No character above this range has another form.
+  for code in 0..0x30000 {
+    c = Char.of(u32(code)) else continue
+    text = "a{c}b"
+    plain = unicode.nfkd(text)
+    if plain == text { continue }
+    name = Name.of(text) else panic("no control character has another form")
+    expect Name.of(plain) == name
+    expect Name.of("{name}") == name
+  }
+}
+
+test "the kind of dash or quotation mark doesn't make another name" {
+  (property, plain) = each(("Dash", "a-b"), ("Quotation_Mark", "a'b"))
+  ranges = unicode.property_ranges(property) else panic("Unicode has that")
+  expect ranges.size > 0
+  for range in ranges.chunks(2) {
+    for code in range[0]..=range[1] {
+      c = Char.of(u32(code)) else panic("a property's ranges hold characters")
+      expect Name.of("a{c}b") == Name.of(plain)
+    }
+  }
+}
+
+test "what's typed in place of an apostrophe or a space is read as one" {
+  mark = each('`', '\u{b4}', '\u{2b9}', '\u{2bb}', '\u{2bc}', '\u{2032}')
+  expect Name.of("O{mark}Brien") == Name.of("O'Brien")
+  expect Name.of("ann\u{2800}lee\u{2800}") == Name.of("ann lee")
+}
+
+test "names in plain letters and punctuation are kept apart" {
+  text = each("ab", "a b", "a-b", "a--b", "a_b", "a.b", "a'b", "@ab", "c", "c++", "c#", "1.0", "10")
+  expect "{Name.of(text) else panic("that's a name")}" == text
+}
