@@ -29,6 +29,8 @@ SPEC.md leaves these open. Each says what the program does today.
   typed, and they're shown in lower case. The Turkish ı and İ are taken as i, since Sıla in capitals
   is SILA. A blank name is refused, and so is one with a control character, other than whitespace
   at either end.
+- A character in a name is read and shown in its plain form, so ｂｏｂ is bob and Maps™ is mapstm. Every
+  dash is `-`, and every apostrophe or quotation mark is `'`.
 - Authors, apps and conflicts aren't checked against any list, so a name that's really misspelled is
   taken for someone else's. The report lists who was excluded, so that this can be seen.
 - A response from someone who isn't a reviewer is allowed, and counts for nothing.

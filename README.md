@@ -96,7 +96,8 @@ These hold for the command, unless it panics or runs out of memory:
 ## What's only tested
 
 - Which spellings are the same name, and which are refused. The proofs begin once names have been put
-  in their normal form. The tests try every letter that has cases, and every invisible character.
+  in their normal form. The tests try every letter that has cases, every character that has a plainer
+  form, and every dash, quotation mark and invisible character.
 - Decoding the JSON, including the refusal of unknown fields.
 - How a name or a date is written in the report, since its proof uses the same code for that.
 - That the command uses the file and the date that it's given, or else today's date in UTC, and its

@@ -15,9 +15,39 @@ pub fn Name.of(text: Str) -> Name? {
     visible.push_char(c)
   }
 
-  key = with_plain_i(unicode.name_key(unicode.words(visible).join(" ")))
+  key = with_plain_i(unicode.name_key(unicode.words(with_plain_forms(visible)).join(" ")))
   if key.is_empty() { return none }
   Name { key }
+}
+
+const dashes: List<Int> = unicode.property_ranges("Dash") else panic("Unicode has that")
+const quotes: List<Int> = unicode.property_ranges("Quotation_Mark") else panic("Unicode has that")
+
+// A keyboard or an editor chooses between ｂ and b, or a curly and a straight apostrophe, without
+// the writer meaning anything by it.
+fn with_plain_forms(text: Str) -> Text {
+  var plain = ""
+  for c in unicode.nfkd(text).chars { plain.push_char(plain_mark(c)) }
+
+  // A lone acute accent is typed for an apostrophe too, and nfkd has put it on a space.
+  plain.replace(" \u{301}", "'")
+}
+
+fn plain_mark(c: Char) -> Char {
+  if is_among(c, dashes) { return '-' }
+
+  // A backtick, three modifier letters and the prime all stand in for apostrophes.
+  if is_among(c, quotes) or c is '`' | '\u{2b9}' | '\u{2bb}' | '\u{2bc}' | '\u{2032}' {
+    return '\''
+  }
+
+  // The Braille cell with no dots shows as a space.
+  if c.is_space() or c == '\u{2800}' { ' ' } else { c }
+}
+
+// `ranges` has the first and the last code of each range.
+fn is_among(c: Char, ranges: [Int]) -> Bool {
+  ranges.chunks(2).any(range => range is [first, last] and first <= Int(c) <= last)
 }
 
 // Turkish pairs I with ı and İ with i, where other languages pair I with i. So all four have to be
