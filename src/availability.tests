@@ -1,3 +1,4 @@
+import random
 import ./helpers { away, date, january, weekdays }
 
 fn after_having(schedule: Schedule, needed: Days, start: Date) -> Date? {
@@ -35,4 +36,29 @@ test "a turn that would end beyond the calendar never ends" {
 
 test "weekdays agree with the calendar, before 1970 too" (day: Date) {
   expect weekday_at(day.day_number().floor_mod(7)) == Weekday.all[day.weekday() - 1]
+}
+
+// Going a day at a time, this would run past a test's limit.
+test "a period of any length is counted quickly, around an absence anywhere in it" {
+  var rng = random.new(1)
+  for _ in 0..20_000 {
+    free_days = Weekday.all.filter(_ => rng.below(2) == 0)
+    if free_days.is_empty() { continue }
+
+    // The period and the absence are whole weeks, and every week has each free day once.
+    start = january(rng.below(7)).day_number()
+    weeks = 1 + rng.below(400_000)
+    weeks_away = 1 + rng.below(1000)
+    leaves = start + 1 + 7 * rng.below(weeks)
+    absence = Absence {
+      from: Date.from_day_number(leaves),
+      to: Date.from_day_number(leaves + 7 * weeks_away - 1),
+    }
+
+    schedule = Schedule { free_days, absences: [absence] }
+    end = start + 1 + 7 * (weeks + weeks_away)
+    had = weeks * free_days.size
+    expect schedule.count_available(start, end) == had
+    expect schedule.day_after_having(had, start) is some(day) and end - 7 < day <= end
+  }
 }
