@@ -81,6 +81,7 @@ fn Schedule.walk(self, start: DayNumber, end: DayNumber, stop_at: Days?) -> Walk
   var absences = copy @absences
   absences.sort_by_int(absence => absence.from.day_number())
 
+  per_week = @free_days_per_week()
   var day: DayNumber = start + 1, had = 0, passed = 0
   while day < end {
     invariant start < day <= end and had == @available_between(start, day)
@@ -94,6 +95,17 @@ fn Schedule.walk(self, start: DayNumber, end: DayNumber, stop_at: Days?) -> Walk
       proof none_available(self, start, day, back)
       day = back
       passed += 1
+      continue
+    }
+
+    // So are whole weeks, up to the next absence or the week in which the count is reached.
+    leaves = if absences.get(passed) is some(next) { min(next.from.day_number(), end) } else { end }
+    var weeks = (leaves - day) / 7
+    if stop_at is some(most) { weeks = min(weeks, (most - had - 1) / per_week) }
+    if weeks > 0 {
+      proof whole_weeks(self, start, day, weeks)
+      had += weeks * per_week
+      day += weeks * 7
     } else {
       if @free_days.has(weekday_at(day.floor_mod(7))) { had += 1 }
       day += 1
@@ -102,6 +114,61 @@ fn Schedule.walk(self, start: DayNumber, end: DayNumber, stop_at: Days?) -> Walk
   }
 
   Walk { day, had }
+}
+
+// A day that's listed twice counts once.
+fn Schedule.free_days_per_week(self) -> Int {
+  Weekday.all.count(weekday => @free_days.has(weekday))
+}
+
+// Weeks without an absence each add the same number of days, whichever day they begin on.
+proof fn whole_weeks(schedule: Schedule, start: Int, from: Int, weeks: Int) {
+  require start < from, weeks >= 0
+  require every absence in schedule.absences {
+    absence.to.day_number() < from or from + weeks * 7 <= absence.from.day_number()
+  }
+
+  claim schedule.available_between(start, from + weeks * 7)
+    == schedule.available_between(start, from) + weeks * schedule.free_days_per_week()
+
+  if weeks > 0 {
+    whole_weeks(schedule, start, from, weeks - 1)
+    one_week(schedule, start, from + (weeks - 1) * 7)
+  }
+}
+
+proof fn one_week(schedule: Schedule, start: Int, from: Int) {
+  require start < from
+  require every absence in schedule.absences {
+    absence.to.day_number() < from or from + 7 <= absence.from.day_number()
+  }
+
+  claim schedule.available_between(start, from + 7)
+    == schedule.available_between(start, from) + schedule.free_days_per_week()
+
+  prove schedule.free_days_per_week()
+    == Int(schedule.free_days.has(:mon))
+      + Int(schedule.free_days.has(:tue))
+      + Int(schedule.free_days.has(:wed))
+      + Int(schedule.free_days.has(:thu))
+      + Int(schedule.free_days.has(:fri))
+      + Int(schedule.free_days.has(:sat))
+      + Int(schedule.free_days.has(:sun))
+  prove every day in from..from + 7 {
+    schedule.is_available(day) == schedule.free_days.has(weekday_at(day.floor_mod(7)))
+  }
+
+  prove schedule.available_between(start, from + 7)
+      == schedule.available_between(start, from)
+        + Int(schedule.free_days.has(weekday_at(from.floor_mod(7))))
+        + Int(schedule.free_days.has(weekday_at((from + 1).floor_mod(7))))
+        + Int(schedule.free_days.has(weekday_at((from + 2).floor_mod(7))))
+        + Int(schedule.free_days.has(weekday_at((from + 3).floor_mod(7))))
+        + Int(schedule.free_days.has(weekday_at((from + 4).floor_mod(7))))
+        + Int(schedule.free_days.has(weekday_at((from + 5).floor_mod(7))))
+        + Int(schedule.free_days.has(weekday_at((from + 6).floor_mod(7)))) by {
+    unfold schedule.available_between(start, from + 7) 7
+  }
 }
 
 proof fn count_never_falls(schedule: Schedule, start: Int, earlier: Int, later: Int) {
