@@ -146,6 +146,7 @@ proof fn one_week(schedule: Schedule, start: Int, from: Int) {
   claim schedule.available_between(start, from + 7)
     == schedule.available_between(start, from) + schedule.free_days_per_week()
 
+  // These two sums have the same seven terms, in another order.
   prove schedule.free_days_per_week()
     == Int(schedule.free_days.has(:mon))
       + Int(schedule.free_days.has(:tue))
@@ -154,21 +155,16 @@ proof fn one_week(schedule: Schedule, start: Int, from: Int) {
       + Int(schedule.free_days.has(:fri))
       + Int(schedule.free_days.has(:sat))
       + Int(schedule.free_days.has(:sun))
-  prove every day in from..from + 7 {
-    schedule.is_available(day) == schedule.free_days.has(weekday_at(day.floor_mod(7)))
-  }
 
   prove schedule.available_between(start, from + 7)
-      == schedule.available_between(start, from)
-        + Int(schedule.free_days.has(weekday_at(from.floor_mod(7))))
-        + Int(schedule.free_days.has(weekday_at((from + 1).floor_mod(7))))
-        + Int(schedule.free_days.has(weekday_at((from + 2).floor_mod(7))))
-        + Int(schedule.free_days.has(weekday_at((from + 3).floor_mod(7))))
-        + Int(schedule.free_days.has(weekday_at((from + 4).floor_mod(7))))
-        + Int(schedule.free_days.has(weekday_at((from + 5).floor_mod(7))))
-        + Int(schedule.free_days.has(weekday_at((from + 6).floor_mod(7)))) by {
-    unfold schedule.available_between(start, from + 7) 7
-  }
+    == schedule.available_between(start, from)
+      + Int(schedule.free_days.has(weekday_at(from.floor_mod(7))))
+      + Int(schedule.free_days.has(weekday_at((from + 1).floor_mod(7))))
+      + Int(schedule.free_days.has(weekday_at((from + 2).floor_mod(7))))
+      + Int(schedule.free_days.has(weekday_at((from + 3).floor_mod(7))))
+      + Int(schedule.free_days.has(weekday_at((from + 4).floor_mod(7))))
+      + Int(schedule.free_days.has(weekday_at((from + 5).floor_mod(7))))
+      + Int(schedule.free_days.has(weekday_at((from + 6).floor_mod(7))))
 }
 
 proof fn count_never_falls(schedule: Schedule, start: Int, earlier: Int, later: Int) {
