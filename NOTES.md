@@ -36,7 +36,8 @@ SPEC.md leaves these open. Each says what the program does today.
 - A response from someone who isn't a reviewer is allowed, and counts for nothing.
 - A response counts even if the reviewer was away, and an objection still counts as a response after
   it's withdrawn.
-- An objection doesn't move the closing date, and withdrawing it doesn't start a new period.
+- An objection never puts the closing date back, and withdrawing it doesn't start a new period. As a
+  reviewer's response, it can bring the date forward.
 - A response or a withdrawal that's dated after today takes effect on its date. An objection that's
   dated after today blocks at once.
 - A team with too few members who may count, or with none, stalls the proposal. What it needs is

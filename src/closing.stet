@@ -47,8 +47,8 @@ pub spec fn may_close(roster: Roster, policy: Policy, proposal: Proposal, day: I
 }
 
 // Returns the earliest date on which enough reviewers from every required team have had their turn,
-// supposing that nobody else responds. Returns none if there's no such date. Objections don't move
-// this date: they prevent acceptance.
+// supposing that nobody else responds. Returns none if there's no such date. An objection counts
+// here only as its reviewer's response. It's `decide` that lets an open one prevent acceptance.
 pub fn closing_date(roster: Roster, policy: Policy, proposal: Proposal) -> Date? {
   claim every day: DayNumber {
     (result is some(closes) and closes.day_number() <= day)

@@ -37,6 +37,13 @@ test "withdrawing an objection lifts it, but doesn't cut the period short" {
   expect decide_on(7, objected_by("cy", on: 5, withdrawn: january(6))).status == :open
 }
 
+test "a reviewer's objection ends their turn, so it can bring the closing date forward" {
+  proposal = objected_by("bob", on: 5, withdrawn: january(6))
+  expect decide_on(5, proposal).closes == january(5)
+  expect decide_on(5, proposal).status == :objected
+  expect decide_on(6, proposal).status == :accepted
+}
+
 test "withdrawing one objection leaves the others open" {
   var proposal = objected_by("cy", on: 5, withdrawn: january(6))
   proposal.objections.push(Objection { by: name("cy"), on: january(5), withdrawn: none })
