@@ -13,6 +13,21 @@ SPEC.md leaves these open. Each says what the program does today.
    have come at the end of it.
 5. **What is a conflict of interest with?** An app or a person. It rules a reviewer out of every
    proposal about that app, or with that person among its authors.
+6. **Should an author or a conflict that matches nobody be refused?** Today it's taken for someone
+   else, since outsiders may propose. So bob counts toward a proposal by "bobb", "@bob", "ann, bob" or
+   a bob with a Cyrillic o, and a misspelled conflict rules nobody out. The only sign is that the
+   report doesn't list them as excluded. To refuse these, the catalog would have to list every
+   outside author and every app.
+7. **Does a new reviewer get the days from before they joined?** Yes, since the roster has no history.
+   Adding a reviewer, a team or a free day can get an old proposal accepted at once. For a newcomer,
+   an absence up to the day that they joined prevents it. The alternative is a joining date.
+8. **In whose time zone does a day end?** Without `--today`, in UTC. So a reviewer in California counts
+   from about 4 pm on their last day. The alternative is to wait until the day is over everywhere.
+9. **What does a kind mean by naming a team twice?** The larger number, so two entries that each need
+   one are met by one person. They could be added up, or refused as a likely slip.
+10. **Should a response that's dated after today be refused?** It takes effect on its date, and the
+    closing date already allows for it. So one that's mistyped as 2072 shows a stalled proposal as
+    open until then.
 
 ## Rules that must always hold
 1. I count only after I've responded, or have had the full number of my own available days.
@@ -31,15 +46,13 @@ SPEC.md leaves these open. Each says what the program does today.
   at either end.
 - A character in a name is read and shown in its plain form, so ｂｏｂ is bob and Maps™ is mapstm. Every
   dash is `-`, and every apostrophe or quotation mark is `'`.
-- Authors, apps and conflicts aren't checked against any list, so a name that's really misspelled is
-  taken for someone else's. The report lists who was excluded, so that this can be seen.
 - A response from someone who isn't a reviewer is allowed, and counts for nothing.
 - A response counts even if the reviewer was away, and an objection still counts as a response after
   it's withdrawn.
 - An objection never puts the closing date back, and withdrawing it doesn't start a new period. As a
   reviewer's response, it can bring the date forward.
-- A response or a withdrawal that's dated after today takes effect on its date. An objection that's
-  dated after today blocks at once.
+- A withdrawal that's dated after today takes effect on its date. An objection that's dated after
+  today blocks at once.
 - A team with too few members who may count, or with none, stalls the proposal. What it needs is
   never lowered to fit.
 - The whole catalog is refused if a reviewer, kind or proposal is listed twice, a proposal's kind is

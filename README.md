@@ -65,7 +65,8 @@ file above.
 These hold for every roster, policy, proposal and date that the library is given:
 
 - A reviewer counts exactly when they've responded, or have had the full number of available days.
-  Authors and reviewers with a conflict never count, and no name is on a roster twice.
+  Authors and reviewers with a conflict never count, and no name is on a roster twice. They're known
+  only by name, so an author or a conflict that's misspelled rules nobody out.
 - The closing date is the earliest on which enough reviewers from every required team count. There's
   none only if no date up to 9999-12-31 will do.
 - A proposal is accepted exactly when that date has come and every objection has been withdrawn.
@@ -104,10 +105,12 @@ These hold for the command, unless it panics or runs out of memory:
   error messages and exit codes.
 - Size: 2,000 reviewers with 100 absences each, and 1,000 proposals, take about 3 seconds and 40 MB.
   A script checks that catalog's statuses and dates. The time and memory were measured by hand.
+- That a very long period, such as 999,999 days for a kind that has to wait for responses, isn't slow.
 
 Whole decisions are also compared with a slow model on generated catalogs, in case a claim and the
 code share a mistake.
 
 The order of dates, and that a proposal has an author and a policy asks for at least one reviewer
-and one day, are checked at run time, when the values are made. [NOTES.md](NOTES.md) has the
-questions that the spec leaves open.
+and one day, are checked at run time, when the values are made. `Catalog.from_json` fails on a bad
+one, and code that builds one itself panics. [NOTES.md](NOTES.md) has the questions that the spec
+leaves open.
