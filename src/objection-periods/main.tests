@@ -69,3 +69,106 @@ test "a reader that goes away ends the tool with 141" with scenarios {
     expect process.wait_for_exit(1m) == 141
   })
 }
+
+// A catalog in which Ann is free at weekends and Bob every day. A listing needs two days from one
+// of them, and one was announced on Monday, January 4. Each field is a piece of the JSON.
+data Example {
+  author: Str = "bob",
+  conflicts: Str = "[]",  // Bob's
+  objections: Str = "[]",
+  more_lists: Str = "",
+}
+
+const every_day = `["mon", "tue", "wed", "thu", "fri", "sat", "sun"]`
+const by_outsider = Example { author: "zed", more_lists: `, "outsiders": ["zed"]` }
+
+fn Example.json(self) -> Text {
+  """
+    \{"reviewers": [
+      \{"name": "ann", "teams": ["security"], "free_days": ["sat", "sun"]},
+      \{"name": "bob", "teams": ["security"], "free_days": {every_day}, "conflicts": {@conflicts}}],
+     "kinds": [
+      \{"name": "listing", "available_days": 2, "quorums": [\{"team": "security", "needs": 1}]}],
+     "proposals": [
+      \{"id": "1", "kind": "listing", "app": "maps", "authors": ["{@author}"],
+       "announced": "2027-01-04", "objections": {@objections}}]{@more_lists}}
+    """
+}
+
+fn Example.run(self) -> CommandResult { run_command("- --today 2027-01-07", input: @json()) }
+
+fn refused(message: Str) -> CommandResult {
+  CommandResult { exit_code: 1, stderr: "objection-periods: {message}\n" }
+}
+
+fn accepted_on_silence_of(person: Str) -> CommandResult {
+  CommandResult {
+    stdout: """
+      1 (listing of maps): accepted
+        earliest closing date: 2027-01-07
+        security: 1 counted, 1 needed
+          counted: {person}
+
+      """,
+  }
+}
+
+fn waiting_for_ann(bobs_exclusion: Str) -> CommandResult {
+  CommandResult {
+    stdout: """
+      1 (listing of maps): open
+        earliest closing date: 2027-01-11
+        security: 0 counted, 1 needed
+          awaited: ann (0 of 2 days, counts from 2027-01-11)
+          excluded: bob ({bobs_exclusion})
+
+      """,
+  }
+}
+
+test "a misspelled author is refused, so they can't count toward their own proposal"
+    with scenarios {
+  with_tool(() => {
+    for author in ["@bob", "bobb", "ann, bob"] {
+      expect Example { author }.run() == refused("proposal 1 has the unknown author {author}")
+    }
+
+    expect Example { author: " BOB " }.run() == waiting_for_ann("author")
+    expect Example { author: " BOB ", more_lists: `, "outsiders": ["bob"]` }.run()
+      == waiting_for_ann("author")
+  })
+}
+
+test "an outside author has to be listed, but anyone may object" with scenarios {
+  with_tool(() => {
+    expect Example { author: "zed" }.run() == refused("proposal 1 has the unknown author zed")
+
+    listed = Example { author: "zed", more_lists: `, "outsiders": ["Zed"]` }
+    expect listed.run() == accepted_on_silence_of("bob")
+    objected = Example { ..listed, objections: `[{"by": "yan", "on": "2027-01-06"}]` }
+    expect objected.run().stdout.starts_with("1 (listing of maps): objected\n")
+  })
+}
+
+test "a misspelled conflict is refused, so it can't fail to rule a reviewer out" with scenarios {
+  with_tool(() => {
+    expect Example { ..by_outsider, conflicts: `["map"]` }.run()
+      == refused("reviewer bob has the unknown conflict map")
+    for conflicts in [`["maps"]`, `["zed"]`] {
+      expect Example { ..by_outsider, conflicts }.run() == waiting_for_ann("conflict")
+    }
+  })
+}
+
+test "a list of apps allows a conflict with any of them, and has to be complete" with scenarios {
+  with_tool(() => {
+    rival = Example { ..by_outsider, conflicts: `["chess"]` }
+    expect Example {
+      ..rival,
+      more_lists: `, "outsiders": ["zed"], "apps": ["chess", "maps"]`,
+    }.run() == accepted_on_silence_of("bob")
+
+    expect Example { ..rival, more_lists: `, "outsiders": ["zed"], "apps": ["chess"]` }.run()
+      == refused("proposal 1 has the unknown app maps")
+  })
+}
