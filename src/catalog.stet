@@ -17,6 +17,8 @@ data CatalogFile {
   reviewers: List<ReviewerEntry>,
   kinds: List<KindEntry>,
   proposals: List<ProposalEntry>,
+  outsiders: List<Name> = [],
+  apps: List<Name>?,  // If it's left out, the apps are those that the proposals name.
 }
 
 data ReviewerEntry {
@@ -48,14 +50,15 @@ pub fn Catalog.from_json(source: [u8]) -> Catalog fails InvalidCatalog {
 }
 
 fn catalog_in(file: CatalogFile) -> Catalog {
-  // A file is refused only for a name that's listed twice, or a kind that isn't listed.
+  // A file is refused exactly when a name is listed twice, or is used and isn't listed.
   claim succeeds
     == (are_different(file.reviewers.map(entry => entry.name))
       and are_different(file.kinds.map(entry => entry.name))
       and are_different(file.proposals.map(entry => entry.id))
       and every entry in file.proposals {
         any kind in file.kinds { kind.name == entry.kind }
-      })
+      }
+      and file.uses_only_known_names())
 
   // Nothing in the file is lost or changed, and each proposal gets the policy of its own kind.
   claim if succeeds {
@@ -107,6 +110,25 @@ spec fn are_different(listed: [Name]) -> Bool {
   every i, name in listed {
     every j in 0..i { listed[j] != name }
   }
+}
+
+spec fn CatalogFile.has_person(self, name: Name) -> Bool {
+  @outsiders.has(name) or any entry in @reviewers { entry.name == name }
+}
+
+spec fn CatalogFile.has_app(self, name: Name) -> Bool {
+  if @apps is some(listed) { return listed.has(name) }
+  any entry in @proposals { entry.proposal.value.app == name }
+}
+
+spec fn CatalogFile.uses_only_known_names(self) -> Bool {
+  (every entry in @proposals {
+    @has_app(entry.proposal.value.app)
+      and every author in entry.proposal.value.authors { @has_person(author) }
+  })
+    and every entry in @reviewers {
+      every conflict in entry.conflicts { @has_person(conflict) or @has_app(conflict) }
+    }
 }
 
 spec fn ReviewerEntry.is_read_as(self, reviewer: Reviewer) -> Bool {

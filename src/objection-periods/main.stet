@@ -41,6 +41,9 @@ fn print_reports(catalog: Catalog, today: Date) fails io.Error {
 }
 
 fn main() -> u8 {
+  // No catalog gets a report unless its names have been checked.
+  claim before print_reports(reported, _) { Catalog.from_json returned reported }
+
   options = cli.read<Options>("objection-periods") catch e { return cli.report(e) }
   source = io.reader_or_stdin(options.file.path()).read_all() catch e {
     return report_error(2, "{e}")
