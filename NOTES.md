@@ -13,11 +13,6 @@ SPEC.md leaves these open. Each says what the program does today.
    have come at the end of it.
 5. **What is a conflict of interest with?** An app or a person. It rules a reviewer out of every
    proposal about that app, or with that person among its authors.
-6. **Should an author or a conflict that matches nobody be refused?** Today it's taken for someone
-   else, since outsiders may propose. So bob counts toward a proposal by "bobb", "@bob", "ann, bob" or
-   a bob with a Cyrillic o, and a misspelled conflict rules nobody out. The only sign is that the
-   report doesn't list them as excluded. To refuse these, the catalog would have to list every
-   outside author and every app.
 7. **Does a new reviewer get the days from before they joined?** Yes, since the roster has no history.
    Adding a reviewer, a team or a free day can get an old proposal accepted at once. For a newcomer,
    an absence up to the day that they joined prevents it. The alternative is a joining date.
@@ -38,6 +33,7 @@ SPEC.md leaves these open. Each says what the program does today.
 5. Adding an absence never makes a proposal close sooner.
 6. Nobody counts twice for a team, and nothing is accepted before anyone has had a turn.
 7. If my team is still short and I could count but don't yet, I'm listed as awaited.
+8. No catalog gets a report if it has an author or a conflict that matches no known name.
 
 ## Other rules
 - Names are the same if they differ only in case, spacing, invisible characters or how an accent was

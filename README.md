@@ -39,16 +39,27 @@ read, and 3 if output was lost.
 
 ## The catalog file
 
-It's a JSON object with three lists, as in [demo/catalog.json](demo/catalog.json). Fields in brackets
-may be left out, and unknown fields are refused. Dates are written as `2027-01-07`.
+It's a JSON object of lists, as in [demo/catalog.json](demo/catalog.json). Lists and fields in brackets
+may be left out, and unknown ones are refused. Dates are written as `2027-01-07`.
 
 | List | Fields of each entry |
 |-|-|
 | `reviewers` | `name`, `teams`, `free_days` (`mon` to `sun`), [`absences`: each `from` and `to`, both included], [`conflicts`: names of apps or people] |
 | `kinds` | `name`, `available_days`, `quorums`: each a `team` and how many of it the kind `needs` |
 | `proposals` | `id`, `kind`, `app`, `authors`, `announced`, [`responses`: each `by` and `on`], [`objections`: each `by`, `on` and perhaps the date it was `withdrawn`] |
+| [`outsiders`] | Just a name, of someone who isn't a reviewer |
+| [`apps`] | Just a name, of an app |
 
 For indefinite leave, end the absence on `9999-12-31`.
+
+A misspelled name would rule nobody out, so the catalog is refused unless:
+
+- Every author is a reviewer or an outsider. Someone who's listed as both is the reviewer.
+- Every proposal's app is in `apps`, if that's given, even empty. If it's left out, the apps are those
+  that the proposals name, so give it to keep a conflict with an app that has no proposal.
+- Every conflict names a reviewer, an outsider or one of the apps.
+
+Repeats in `outsiders` and `apps` are harmless. Anyone may respond or object, listed or not.
 
 ## The library
 
@@ -60,13 +71,20 @@ Call `decide(roster, policy, proposal, today)`, as [demo/library.stet](demo/libr
 reads no files and no clock. `closing_date` gives just the date, and `Catalog.from_json` reads the
 file above.
 
+## Limits
+
+- A misspelling that's itself on a list can't be caught. If bobb is an outsider, bob counts toward a
+  proposal of his that's typed as by bobb. Without `apps`, that goes for any proposal's app.
+- Values that a caller builds in code aren't checked against the lists. Only the command and
+  `Catalog.from_json` do that.
+
 ## What's proved
 
 These hold for every roster, policy, proposal and date that the library is given:
 
 - A reviewer counts exactly when they've responded, or have had the full number of available days.
   Authors and reviewers with a conflict never count, and no name is on a roster twice. They're known
-  only by name, so an author or a conflict that's misspelled rules nobody out.
+  only by name, so a misspelling that gets past the lists, as above, rules nobody out.
 - The closing date is the earliest on which enough reviewers from every required team count. There's
   none only if no date up to 9999-12-31 will do.
 - A proposal is accepted exactly when that date has come and every objection has been withdrawn.
@@ -88,7 +106,8 @@ These hold for the command, unless it panics or runs out of memory:
 
 - Once the JSON has been decoded, the catalog has every reviewer and proposal unchanged, and each
   proposal has its own kind's policy. It's refused then exactly when a reviewer, kind or proposal is
-  listed twice, or a proposal's kind is unknown.
+  listed twice, or a conflict or a proposal's kind, app or author is unknown.
+- Only a catalog that has passed those checks is reported on.
 - A report has the decision's status and closing date, a line for each open objection, each team, and
   each counted, awaited and excluded member, and nothing else.
 - Given a catalog and a date, it prints each proposal's report once, in the file's order, unless the

@@ -18,5 +18,7 @@
      "responses": [{"by": "bob", "on": "2027-01-06"}]},
     {"id": "103", "kind": "listing", "app": "torch", "authors": ["zed"], "announced": "2027-01-05",
      "objections": [{"by": "dee", "on": "2027-01-06"}]}
-  ]
+  ],
+  "outsiders": ["zed"],
+  "apps": ["chess", "maps", "torch"]
 }

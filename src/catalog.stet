@@ -90,7 +90,7 @@ fn catalog_in(file: CatalogFile) -> Catalog {
 
   dockets = file.proposals.map(entry => {
     kind = file.kinds.first_where(each => each.name == entry.kind)
-      else fail InvalidCatalog { message: "proposal {entry.id} has the unknown kind {entry.kind}" }
+      else fail unknown("proposal", entry.id, "kind", entry.kind)
     Docket {
       id: entry.id,
       kind: kind.name,
@@ -99,7 +99,36 @@ fn catalog_in(file: CatalogFile) -> Catalog {
     }
   })
 
+  refuse_unknown_names(file)
   Catalog { roster, dockets }
+}
+
+// A misspelled author or conflict would rule nobody out. Responses and objections aren't checked,
+// since anyone may make one.
+fn refuse_unknown_names(file: CatalogFile) {
+  claim succeeds == file.uses_only_known_names()
+
+  people = Set.of(file.reviewers.map(entry => entry.name) + file.outsiders)
+  apps = Set.of(file.apps else file.proposals.map(entry => entry.proposal.value.app))
+  for entry in file.proposals {
+    proposal = entry.proposal.value
+    if not apps.has(proposal.app) { fail unknown("proposal", entry.id, "app", proposal.app) }
+    for author in proposal.authors {
+      if not people.has(author) { fail unknown("proposal", entry.id, "author", author) }
+    }
+  }
+
+  for entry in file.reviewers {
+    for conflict in entry.conflicts {
+      if not people.has(conflict) and not apps.has(conflict) {
+        fail unknown("reviewer", entry.name, "conflict", conflict)
+      }
+    }
+  }
+}
+
+fn unknown(what: Str, owner: Name, field: Str, name: Name) -> InvalidCatalog {
+  InvalidCatalog { message: "{what} {owner} has the unknown {field} {name}" }
 }
 
 fn listed_twice(what: Str, name: Name) -> InvalidCatalog {

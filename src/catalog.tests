@@ -11,8 +11,11 @@ const add_maps = `{"id": "p1", "kind": "Listing", "app": "maps", "authors": ["an
   + ` "announced": "2027-01-04", "responses": [{"by": "bob", "on": "2027-01-06"}],`
   + ` "objections": [{"by": "cy", "on": "2027-01-07", "withdrawn": "2027-01-08"}]}`
 
+const apps = `, "apps": ["chess", "maps"]`
+
 fn valid() -> Text {
-  "\{\"reviewers\": [{bob}], \"kinds\": [{listing}], \"proposals\": [{add_maps}]}"
+  "\{\"reviewers\": [{bob}], \"kinds\": [{listing}], \"proposals\": [{add_maps}],"
+    + " \"outsiders\": [\"ann\"]{apps}}"
 }
 
 // Returns the message for the valid file, once a part of it has been replaced.
@@ -65,7 +68,9 @@ test "every entry of every list is read, and each proposal gets its own kind" {
                       \{"by": "bob", "on": "2027-01-06", "withdrawn": null},
                       \{"by": "eve", "on": "2027-01-05"}]},
       \{"id": "p1", "kind": "listing", "app": "maps", "authors": ["ann"],
-       "announced": "2027-01-04"}]}
+       "announced": "2027-01-04"}],
+     "outsiders": ["ann", "dee"],
+     "apps": ["chess", "maps"]}
     """)
 
   expect catalog.roster.reviewers == [
@@ -110,6 +115,34 @@ test "names have to be unique, and kinds have to exist" {
   expect refusal(listing, "{listing}, {listing}") == "kind listing is listed twice"
   expect refusal(add_maps, "{add_maps}, {add_maps}") == "proposal p1 is listed twice"
   expect refusal("Listing", "removal") == "proposal p1 has the unknown kind removal"
+}
+
+test "every author has to be a person who's listed" {
+  expect refusal(`"authors": ["ann"]`, `"authors": ["ann", "BOB"]`) == "it was accepted"
+
+  // These are Bob with a Cyrillic o, an app, a team, and someone who has only objected.
+  author = each("b\u{43e}b", "maps", "legal", "cy")
+  expect refusal(`"authors": ["ann"]`, "\"authors\": [\"ann\", \"{author}\"]")
+    == "proposal p1 has the unknown author {author}"
+}
+
+test "every conflict has to be with a person or an app that's listed" {
+  expect refusal(`["chess"]`, `["Chess", "Maps", "Ann", "Bob"]`) == "it was accepted"
+
+  conflict = each("ches", "legal", "p1", "cy")
+  expect refusal(`["chess"]`, "[\"chess\", \"{conflict}\"]")
+    == "reviewer bob has the unknown conflict {conflict}"
+}
+
+test "the apps are those that the proposals name, unless there's a list, even an empty one" {
+  expect refusal(apps, each("", `, "apps": null`)) == "reviewer bob has the unknown conflict chess"
+  expect refusal(apps, `, "apps": []`) == "proposal p1 has the unknown app maps"
+  expect refusal(`"app": "maps"`, `"app": "ann"`) == "proposal p1 has the unknown app ann"
+}
+
+test "the lists of outsiders and apps may have any spelling of a name, and repeats" {
+  expect refusal(`"outsiders": ["ann"]`, `"outsiders": [" ANN", "ａｎｎ"]`) == "it was accepted"
+  expect refusal(apps, `, "apps": ["Maps", "chess ", "MAPS"]`) == "it was accepted"
 }
 
 test "a misspelled or repeated field can't hide an objection or an absence" {

@@ -58,7 +58,7 @@ test "every list is reported in full, and withdrawn objections are left out" {
     """
 }
 
-test "a misspelled author shows, since they're awaited or counted instead of excluded" {
+test "an author who's misspelled in code shows, since they're awaited or counted instead of excluded" {
   roster = Roster([reviewer("ann", ["legal"]), reviewer("cy", ["legal"])])
   proposal = Proposal { ..proposal_by("ann"), authors: [name("Anne"), name("Cy")] }
   docket = Docket {

@@ -13,6 +13,7 @@ catalog = json.dumps({
         {"id": f"p{i}", "kind": "k", "app": "a", "authors": ["ann"], "announced": "2027-01-04"}
         for i in range(PROPOSALS)
     ],
+    "outsiders": ["ann"],
 })
 
 command = [os.environ["PROGRAM"], "-", "--today", "2027-01-20"]

@@ -16,7 +16,8 @@ cat > recent.json <<END
 {"reviewers": [{"name": "bob", "teams": ["legal"],
                 "free_days": ["mon", "tue", "wed", "thu", "fri", "sat", "sun"]}],
  "kinds": [{"name": "listing", "available_days": 9, "quorums": [{"team": "legal", "needs": 1}]}],
- "proposals": [{"id": "1", "kind": "listing", "app": "a", "authors": ["ann"], "announced": "$day"}]}
+ "proposals": [{"id": "1", "kind": "listing", "app": "a", "authors": ["ann"], "announced": "$day"}],
+ "outsiders": ["ann"]}
 END
 "$PROGRAM" recent.json --today "$(date -u +%F)" > before
 TZ=Pacific/Kiritimati "$PROGRAM" recent.json > out
