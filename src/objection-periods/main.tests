@@ -75,7 +75,9 @@ test "a reader that goes away ends the tool with 141" with scenarios {
 data Example {
   author: Str = "bob",
   conflicts: Str = "[]",  // Bob's
+  responses: Str = "[]",
   objections: Str = "[]",
+  more_reviewers: Str = "",
   more_lists: Str = "",
 }
 
@@ -86,16 +88,20 @@ fn Example.json(self) -> Text {
   """
     \{"reviewers": [
       \{"name": "ann", "teams": ["security"], "free_days": ["sat", "sun"]},
-      \{"name": "bob", "teams": ["security"], "free_days": {every_day}, "conflicts": {@conflicts}}],
+      \{"name": "bob", "teams": ["security"], "free_days": {every_day}, "conflicts": {@conflicts}}
+      {@more_reviewers}],
      "kinds": [
       \{"name": "listing", "available_days": 2, "quorums": [\{"team": "security", "needs": 1}]}],
      "proposals": [
       \{"id": "1", "kind": "listing", "app": "maps", "authors": ["{@author}"],
-       "announced": "2027-01-04", "objections": {@objections}}]{@more_lists}}
+       "announced": "2027-01-04", "responses": {@responses}, "objections": {@objections}}]
+     {@more_lists}}
     """
 }
 
-fn Example.run(self) -> CommandResult { run_command("- --today 2027-01-07", input: @json()) }
+fn Example.run(self, today: Str = "2027-01-07") -> CommandResult {
+  run_command("- --today {today}", input: @json())
+}
 
 fn refused(message: Str) -> CommandResult {
   CommandResult { exit_code: 1, stderr: "objection-periods: {message}\n" }
@@ -170,5 +176,61 @@ test "a list of apps allows a conflict with any of them, and has to be complete"
 
     expect Example { ..rival, more_lists: `, "outsiders": ["zed"], "apps": ["chess"]` }.run()
       == refused("proposal 1 has the unknown app maps")
+  })
+}
+
+fn cy_who_joined(on: Str) -> Text {
+  `, {"name": "cy", "teams": ["security"], "free_days": ` + "{every_day}, \"joined\": \"{on}\"}"
+}
+
+fn accepted_with_cy(closes: Str) -> CommandResult {
+  CommandResult {
+    stdout: """
+      1 (listing of maps): accepted
+        earliest closing date: {closes}
+        security: 1 counted, 1 needed
+          counted: cy
+          excluded: bob (author)
+
+      """,
+  }
+}
+
+test "a newcomer gets no days from before they joined" with scenarios {
+  with_tool(() => {
+    expect Example { more_reviewers: cy_who_joined("2027-01-07") }.run() == CommandResult {
+      stdout: """
+        1 (listing of maps): open
+          earliest closing date: 2027-01-10
+          security: 0 counted, 1 needed
+            awaited: ann (0 of 2 days, counts from 2027-01-11)
+            awaited: cy (0 of 2 days, counts from 2027-01-10)
+            excluded: bob (author)
+
+        """,
+    }
+
+    expect Example { more_reviewers: cy_who_joined("2027-01-04") }.run()
+      == accepted_with_cy(closes: "2027-01-07")
+  })
+}
+
+test "a newcomer who has already responded counts from the day that they join" with scenarios {
+  with_tool(() => {
+    cy = cy_who_joined("2027-01-09")
+    example = Example { more_reviewers: cy, responses: `[{"by": "cy", "on": "2027-01-05"}]` }
+    expect example.run() == CommandResult {
+      stdout: """
+        1 (listing of maps): open
+          earliest closing date: 2027-01-09
+          security: 0 counted, 1 needed
+            awaited: ann (0 of 2 days, counts from 2027-01-11)
+            awaited: cy (0 of 2 days, counts from 2027-01-09)
+            excluded: bob (author)
+
+        """,
+    }
+
+    expect example.run(today: "2027-01-09") == accepted_with_cy(closes: "2027-01-09")
   })
 }
