@@ -174,6 +174,13 @@ proof fn count_never_falls(schedule: Schedule, start: Int, earlier: Int, later: 
   claim schedule.available_between(start, earlier) <= schedule.available_between(start, later)
 }
 
+pub proof fn later_start_never_adds_days(schedule: Schedule, earlier: Int, later: Int, end: Int) {
+  require earlier <= later
+
+  about schedule.available_between(earlier, end), schedule.available_between(later, end)
+  claim schedule.available_between(later, end) <= schedule.available_between(earlier, end)
+}
+
 proof fn none_available(schedule: Schedule, start: Int, from: Int, end: Int) {
   require from <= end, every day in from..end { not schedule.is_available(day) }
   claim schedule.available_between(start, end) == schedule.available_between(start, from)

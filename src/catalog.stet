@@ -1,6 +1,7 @@
 // Reads the maintainers' file of reviewers, kinds and proposals.
 import format { Flat }
 import json { Json }
+import time { Date }
 import ./availability { Schedule }
 import ./closing { Policy }
 import ./names { Name }
@@ -25,6 +26,7 @@ data ReviewerEntry {
   name: Name,
   teams: List<Name>,
   conflicts: List<Name> = [],
+  joined: Date?,
   schedule: Flat<Schedule>,
 }
 
@@ -76,6 +78,7 @@ fn catalog_in(file: CatalogFile) -> Catalog {
     teams: entry.teams,
     schedule: entry.schedule.value,
     conflicts: entry.conflicts,
+    joined: entry.joined,
   })) catch e {
     fail listed_twice("reviewer", e.name)
   }
@@ -164,6 +167,7 @@ spec fn ReviewerEntry.is_read_as(self, reviewer: Reviewer) -> Bool {
   reviewer.name == @name
     and reviewer.teams == @teams
     and reviewer.conflicts == @conflicts
+    and reviewer.joined == @joined
     and reviewer.schedule == @schedule.value
 }
 

@@ -2,7 +2,7 @@ import ./helpers { away, january, name, policy, proposal_by }
 import ./proposals { Objection, Response }
 
 const bob = `{"name": "Bob", "teams": ["legal"], "free_days": ["sat"], "conflicts": ["chess"],`
-  + ` "absences": [{"from": "2027-01-05", "to": "2027-01-09"}]}`
+  + ` "absences": [{"from": "2027-01-05", "to": "2027-01-09"}], "joined": "2027-01-02"}`
 
 const listing =
   `{"name": "listing", "available_days": 3, "quorums": [{"team": "legal", "needs": 1}]}`
@@ -32,6 +32,7 @@ test "every field is read" {
       teams: [name("legal")],
       schedule: Schedule { free_days: [:sat], absences: [away(5, 9)] },
       conflicts: [name("chess")],
+      joined: january(2),
     },
   ]
   expect catalog.dockets == [

@@ -141,30 +141,34 @@ pub proof fn never_closes_unseen(roster: Roster, policy: Policy, proposal: Propo
   }
 }
 
-// Whether `after` is the same reviewer, with all the same absences and perhaps more.
-pub spec fn has_more_absences(before: Reviewer, after: Reviewer) -> Bool {
+// Whether `after` is the same reviewer, except that they may have more absences, and may have been
+// given a joining date or a later one.
+pub spec fn has_less_time(before: Reviewer, after: Reviewer) -> Bool {
   after.name == before.name
     and after.teams == before.teams
     and after.conflicts == before.conflicts
     and after.schedule.free_days == before.schedule.free_days
     and every absence in before.schedule.absences { after.schedule.absences.has(absence) }
+    and (before.joined is not some(earlier)
+      or (after.joined is some(later) and earlier.day_number() <= later.day_number()))
 }
 
-// Adding absences never makes a proposal close sooner, or lets one close that couldn't.
-pub proof fn absences_never_hasten(
+// Adding absences, or giving someone a joining date or a later one, never makes a proposal close
+// sooner, or lets one close that couldn't.
+pub proof fn less_time_never_hastens(
   before: Roster,
   after: Roster,
   policy: Policy,
   proposal: Proposal,
 ) {
   require before.reviewers.size == after.reviewers.size
-  require every i, reviewer in before.reviewers { has_more_absences(reviewer, after.reviewers[i]) }
+  require every i, reviewer in before.reviewers { has_less_time(reviewer, after.reviewers[i]) }
   claim if closing_date(after, policy, proposal) is some(later) {
     closing_date(before, policy, proposal) is some(sooner)
       and sooner.day_number() <= later.day_number()
   }
 
-  // Whoever counts on the later date would have counted then without the added absences.
+  // Whoever counts on the later date would have counted then without those changes.
   if closing_date(after, policy, proposal) is some(later) {
     prove every quorum in policy.quorums {
       headcount(before.reviewers, quorum.team, proposal, policy.available_days, later.day_number())
@@ -191,17 +195,21 @@ proof fn fewer_count(
   day: Int,
 ) {
   require before.size == after.size
-  require every i, reviewer in before { has_more_absences(reviewer, after[i]) }
+  require every i, reviewer in before { has_less_time(reviewer, after[i]) }
   claim headcount(after, team, proposal, days, day) <= headcount(before, team, proposal, days, day)
 
   if before.size > 0 {
     last = before.size - 1
     fewer_count(before[..last], after[..last], team, proposal, days, day)
-    availability.absences_never_add_days(
-      before[last].schedule,
-      after[last].schedule,
-      proposal.announced.day_number(),
-      day,
-    )
+    fewer_days(before[last], after[last], proposal, day)
   }
+}
+
+proof fn fewer_days(before: Reviewer, after: Reviewer, proposal: Proposal, day: Int) {
+  require has_less_time(before, after)
+  claim after.days_had(proposal, day) <= before.days_had(proposal, day)
+
+  announced = proposal.announced.day_number()
+  start = max(announced, (after.joined else proposal.announced).day_number())
+  availability.absences_never_add_days(before.schedule, after.schedule, start, day)
 }

@@ -1,6 +1,6 @@
 // The library's main call, which says where a proposal stands on a given date.
 import time { Date, DayNumber }
-import ./closing { Policy, closing_date, has_more_absences, may_close }
+import ./closing { Policy, closing_date, has_less_time, may_close }
 import ./progress { TeamProgress, team_progress }
 import ./proposals { Objection, Proposal }
 import ./reviewers { Roster }
@@ -104,8 +104,9 @@ pub proof fn accepted_and_stalled_last(
     == decide(roster, policy, proposal, today).status
 }
 
-// Owning up to an absence never gets a proposal accepted that wouldn't have been.
-pub proof fn absences_never_accept(
+// Owning up to an absence, or to having joined late, never gets a proposal accepted that wouldn't
+// have been.
+pub proof fn less_time_never_accepts(
   before: Roster,
   after: Roster,
   policy: Policy,
@@ -113,9 +114,9 @@ pub proof fn absences_never_accept(
   today: Date,
 ) {
   require before.reviewers.size == after.reviewers.size
-  require every i, reviewer in before.reviewers { has_more_absences(reviewer, after.reviewers[i]) }
+  require every i, reviewer in before.reviewers { has_less_time(reviewer, after.reviewers[i]) }
   require decide(after, policy, proposal, today).status is :accepted
   claim decide(before, policy, proposal, today).status is :accepted
 
-  closing.absences_never_hasten(before, after, policy, proposal)
+  closing.less_time_never_hastens(before, after, policy, proposal)
 }

@@ -12,18 +12,21 @@ import ./reviewers { Reviewer, Roster }
 
 data World { reviewers: List<Reviewer>, policy: Policy, proposal: Proposal }
 
-// Absences end by day 50, and four weeks more give four days to anyone who's ever free.
+// Everyone has joined and is back by day 50, and four weeks more give four days to anyone who's
+// ever free.
 const horizon = 90
 
 fn World.days_had(self, reviewer: Reviewer, today: Date) -> Int {
   @proposal.announced.through(today).count(date => {
     is_free = reviewer.schedule.free_days.has(Weekday.all[date.weekday() - 1])
     is_away = reviewer.schedule.absences.any(absence => absence.from <= date and date <= absence.to)
-    date != @proposal.announced and date != today and is_free and not is_away
+    is_too_early = reviewer.joined is some(joined) and date <= joined
+    date != @proposal.announced and date != today and is_free and not is_away and not is_too_early
   })
 }
 
 fn World.has_had_turn(self, reviewer: Reviewer, today: Date) -> Bool {
+  if reviewer.joined is some(joined) and today < joined { return false }
   @proposal.responses.any(response => response.by == reviewer.name and response.on <= today)
     or @proposal.objections.any(
       objection => objection.by == reviewer.name and objection.on <= today
@@ -90,6 +93,7 @@ fn any_world(edit rng: Rng) -> World {
     conflicts: List.filled_by(rng.below(2), _ => any_of(edit rng, [
       "maps", "chess", "ann", "stranger",
     ])),
+    joined: if rng.below(3) == 0 { january(rng.below(35)) } else { none },
   })
 
   quorums = List.filled_by(1 + rng.below(2), _ => Quorum {
@@ -145,6 +149,16 @@ test "another absence never brings the date forward" (seed: u64) {
   var rng = random.new(seed), world = any_world(edit rng)
   before = decide(Roster(world.reviewers), world.policy, world.proposal, january(20))
   world.reviewers[rng.below(6)].schedule.absences.push(any_absence(edit rng))
+  after = decide(Roster(world.reviewers), world.policy, world.proposal, january(20))
+  expect (before.closes else january(horizon)) <= (after.closes else january(horizon))
+  expect before.status is :accepted or after.status is not :accepted
+}
+
+test "a joining date, or a later one, never brings the date forward" (seed: u64) {
+  var rng = random.new(seed), world = any_world(edit rng)
+  before = decide(Roster(world.reviewers), world.policy, world.proposal, january(20))
+  edit newcomer = world.reviewers[rng.below(6)]
+  newcomer.joined = (newcomer.joined else january(0)).plus_days(rng.below(15))
   after = decide(Roster(world.reviewers), world.policy, world.proposal, january(20))
   expect (before.closes else january(horizon)) <= (after.closes else january(horizon))
   expect before.status is :accepted or after.status is not :accepted

@@ -47,11 +47,10 @@ pub spec fn Awaited.is_accurate(
   days: Days,
   day: Int,
 ) -> Bool {
-  @days_had == reviewer.schedule.available_between(proposal.announced.day_number(), day)
-    and every other: DayNumber {
-      (@counts_from is some(first) and first.day_number() <= other)
-        == reviewer.has_had_turn(proposal, days, other)
-    }
+  @days_had == reviewer.days_had(proposal, day) and every other: DayNumber {
+    (@counts_from is some(first) and first.day_number() <= other)
+      == reviewer.has_had_turn(proposal, days, other)
+  }
 }
 
 // Whether this names exactly the members who count on `day`, and if they're too few, exactly those
@@ -158,6 +157,24 @@ pub proof fn counted_are_other_people(
   claim every i, name in counted {
     every j in 0..i { counted[j] != name }
   }
+}
+
+// A newcomer is never counted before they've joined, and their silence is only taken for consent
+// once they've had all of their days since then.
+pub proof fn newcomers_get_their_chance(
+  roster: Roster,
+  quorum: Quorum,
+  proposal: Proposal,
+  days: Days,
+  today: Date,
+  newcomer: Reviewer,
+  joined: Date,
+) {
+  require roster.reviewers.has(newcomer), newcomer.joined == joined
+  require team_progress(roster, quorum, proposal, days, today).counted.has(newcomer.name)
+  claim joined.day_number() <= today.day_number()
+  claim proposal.has_response(newcomer.name, today.day_number())
+    or newcomer.schedule.available_between(joined.day_number(), today.day_number()) >= days
 }
 
 // A team that's short accounts for each of its members, so nobody is forgotten.

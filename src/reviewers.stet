@@ -1,5 +1,5 @@
 // Who may count toward a proposal, and from when.
-import time { DayNumber }
+import time { Date, DayNumber }
 import ./availability { Days, Schedule }
 import ./names { Name }
 import ./proposals { Proposal }
@@ -9,6 +9,7 @@ pub data Reviewer {
   teams: List<Name>,
   schedule: Schedule,
   conflicts: List<Name> = [],  // apps, and people whose proposals they mustn't judge
+  joined: Date? = none,        // none if they've been a reviewer all along
 }
 
 pub type Roster { pub readonly reviewers: List<Reviewer> }
@@ -39,10 +40,23 @@ pub spec fn Reviewer.is_impartial(self, proposal: Proposal) -> Bool {
   }
 }
 
-// Whether the reviewer has responded by `day`, or had the full number of available days before it.
+pub spec fn Reviewer.has_joined_by(self, day: Int) -> Bool {
+  @joined is not some(date) or date.day_number() <= day
+}
+
+// The number of available days before `day` that came after both the announcement and joining.
+pub spec fn Reviewer.days_had(self, proposal: Proposal, day: Int) -> Int {
+  announced = proposal.announced.day_number()
+  if @joined is some(date) and announced < date.day_number() {
+    return @schedule.available_between(date.day_number(), day)
+  }
+
+  @schedule.available_between(announced, day)
+}
+
+// Whether by `day` the reviewer has joined, and has responded or had the full number of days.
 pub spec fn Reviewer.has_had_turn(self, proposal: Proposal, days: Days, day: Int) -> Bool {
-  proposal.has_response(@name, day)
-    or @schedule.available_between(proposal.announced.day_number(), day) >= days
+  @has_joined_by(day) and (proposal.has_response(@name, day) or @days_had(proposal, day) >= days)
 }
 
 pub type Exclusion = author | conflict
