@@ -13,9 +13,6 @@ SPEC.md leaves these open. Each says what the program does today.
    have come at the end of it.
 5. **What is a conflict of interest with?** An app or a person. It rules a reviewer out of every
    proposal about that app, or with that person among its authors.
-7. **Does a new reviewer get the days from before they joined?** Yes, since the roster has no history.
-   Adding a reviewer, a team or a free day can get an old proposal accepted at once. For a newcomer,
-   an absence up to the day that they joined prevents it. The alternative is a joining date.
 8. **In whose time zone does a day end?** Without `--today`, in UTC. So a reviewer in California counts
    from about 4 pm on their last day. The alternative is to wait until the day is over everywhere.
 9. **What does a kind mean by naming a team twice?** The larger number, so two entries that each need
@@ -34,6 +31,8 @@ SPEC.md leaves these open. Each says what the program does today.
 6. Nobody counts twice for a team, and nothing is accepted before anyone has had a turn.
 7. If my team is still short and I could count but don't yet, I'm listed as awaited.
 8. No catalog gets a report if it has an author or a conflict that matches no known name.
+9. I never count before I've joined, or on days from before I joined.
+10. Giving someone a joining date, or making it later, never makes a proposal close sooner.
 
 ## Other rules
 - Names are the same if they differ only in case, spacing, invisible characters or how an accent was

@@ -33,6 +33,10 @@ A day counts once it's over, and the day of the announcement doesn't count. So s
 every day, and needs two days after Monday's announcement, counts from Thursday. A response or an
 objection counts on the day that it's made.
 
+A reviewer may have a `joined` date. Neither that day nor any before it is an available day, and a
+response or an objection from before then makes them count from that date. The objection blocks as any
+does. Someone who has yet to join is awaited or excluded like any other member.
+
 Without `--today`, it uses today's date in UTC. The file `-` is standard input. The exit code is 0
 whatever the statuses are, 1 for an invalid catalog, 2 for a wrong option or a file that can't be
 read, and 3 if output was lost.
@@ -44,7 +48,7 @@ may be left out, and unknown ones are refused. Dates are written as `2027-01-07`
 
 | List | Fields of each entry |
 |-|-|
-| `reviewers` | `name`, `teams`, `free_days` (`mon` to `sun`), [`absences`: each `from` and `to`, both included], [`conflicts`: names of apps or people] |
+| `reviewers` | `name`, `teams`, `free_days` (`mon` to `sun`), [`absences`: each `from` and `to`, both included], [`conflicts`: names of apps or people], [`joined`] |
 | `kinds` | `name`, `available_days`, `quorums`: each a `team` and how many of it the kind `needs` |
 | `proposals` | `id`, `kind`, `app`, `authors`, `announced`, [`responses`: each `by` and `on`], [`objections`: each `by`, `on` and perhaps the date it was `withdrawn`] |
 | [`outsiders`] | Just a name, of someone who isn't a reviewer |
@@ -77,21 +81,25 @@ file above.
   proposal of his that's typed as by bobb. Without `apps`, that goes for any proposal's app.
 - Values that a caller builds in code aren't checked against the lists. Only the command and
   `Catalog.from_json` do that.
+- Changes to a reviewer's teams or free days have no history. They apply to days that have passed too,
+  so adding a team or a free day can get an old proposal accepted at once.
 
 ## What's proved
 
 These hold for every roster, policy, proposal and date that the library is given:
 
-- A reviewer counts exactly when they've responded, or have had the full number of available days.
-  Authors and reviewers with a conflict never count, and no name is on a roster twice. They're known
+- A reviewer counts exactly when they've joined, and have responded or had the full number of available
+  days since both the announcement and their joining.
+- Authors and reviewers with a conflict never count, and no name is on a roster twice. They're known
   only by name, so a misspelling that gets past the lists, as above, rules nobody out.
 - The closing date is the earliest on which enough reviewers from every required team count. There's
   none only if no date up to 9999-12-31 will do.
 - A proposal is accepted exactly when that date has come and every objection has been withdrawn.
 - Nothing closes before it's announced, or before someone other than its authors has responded or
   had an available day.
-- Adding absences never makes a proposal close sooner, lets one close that couldn't, or gets one
-  accepted that wasn't. The two rosters that are compared list the same people in the same order.
+- Adding absences, giving someone a joining date or making it later never makes a proposal close
+  sooner, lets one close that couldn't, or gets one accepted that wasn't. The two rosters that are
+  compared list the same people in the same order.
 - A proposal is `objected` exactly when an objection is open, and exactly the open ones are listed.
   With none open, it's `stalled` if there's no closing date, and `open` if that's still to come.
 - If nothing changes but the date, an `open` proposal is accepted from its closing date on and no

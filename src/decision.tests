@@ -1,4 +1,6 @@
 import ./helpers { january, name, policy, proposal_by, reviewer }
+import ./progress { Excluded }
+import ./reviewers { Reviewer }
 
 // Bob's turn is over on January 8.
 fn decide_on(day: Int, proposal: Proposal) -> Decision {
@@ -62,4 +64,17 @@ test "every open objection is listed, and no withdrawn one" {
   expect decide_on(5, proposal).open_objections == proposal.objections
   expect decide_on(20, proposal).open_objections == [objections[1], objections[3]]
   expect decide_on(21, proposal).open_objections == [objections[3]]
+}
+
+test "someone who has yet to join can block a proposal, and is excluded from their own" {
+  roster = Roster([
+    reviewer("bob", ["legal"]),
+    Reviewer { ..reviewer("ann", ["legal"]), joined: january(30) },
+    Reviewer { ..reviewer("cy", ["legal"]), joined: january(30) },
+  ])
+
+  decision = decide(roster, policy(3, [("legal", 1)]), objected_by("cy", on: 5), january(20))
+  expect decision.status == :objected
+  expect decision.teams[0].counted == [name("bob")]
+  expect decision.teams[0].excluded == [Excluded { name: name("ann"), reason: :author }]
 }

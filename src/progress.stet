@@ -131,7 +131,7 @@ pub fn team_progress(
       awaited.push(Awaited {
         name: reviewer.name,
         days_had: reviewer.schedule.count_available(
-          proposal.announced.day_number(),
+          reviewer.start_day(proposal),
           today.day_number(),
         ),
         counts_from: turn.map(day => Date.from_day_number(day)),

@@ -74,6 +74,12 @@ pub fn Reviewer.exclusion(self, proposal: Proposal) -> Exclusion? {
   none
 }
 
+// Returns the day on which the reviewer's period starts, which isn't itself an available day.
+pub fn Reviewer.start_day(self, proposal: Proposal) -> DayNumber {
+  joined = @joined else return proposal.announced.day_number()
+  max(joined.day_number(), proposal.announced.day_number())
+}
+
 // Returns the first day on which the reviewer has had their turn. That's none if they haven't
 // responded, and will never have enough available days.
 pub fn Reviewer.turn_day(self, proposal: Proposal, days: Days) -> DayNumber? {
@@ -81,7 +87,9 @@ pub fn Reviewer.turn_day(self, proposal: Proposal, days: Days) -> DayNumber? {
     (result is some(first) and first <= day) == @has_had_turn(proposal, days, day)
   }
 
-  by_silence = @schedule.day_after_having(days, proposal.announced.day_number())
-  by_response = proposal.first_response(@name) else return by_silence
+  start = @start_day(proposal)
+  by_silence = @schedule.day_after_having(days, start)
+  responded = proposal.first_response(@name) else return by_silence
+  by_response = max(responded, start)
   if by_silence is some(day) { min(day, by_response) } else { by_response }
 }
