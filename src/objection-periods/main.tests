@@ -78,6 +78,7 @@ data Example {
   responses: Str = "[]",
   objections: Str = "[]",
   more_reviewers: Str = "",
+  more_quorums: Str = "",
   more_lists: Str = "",
 }
 
@@ -91,7 +92,8 @@ fn Example.json(self) -> Text {
       \{"name": "bob", "teams": ["security"], "free_days": {every_day}, "conflicts": {@conflicts}}
       {@more_reviewers}],
      "kinds": [
-      \{"name": "listing", "available_days": 2, "quorums": [\{"team": "security", "needs": 1}]}],
+      \{"name": "listing", "available_days": 2,
+       "quorums": [\{"team": "security", "needs": 1}{@more_quorums}]}],
      "proposals": [
       \{"id": "1", "kind": "listing", "app": "maps", "authors": ["{@author}"],
        "announced": "2027-01-04", "responses": {@responses}, "objections": {@objections}}]
@@ -232,5 +234,12 @@ test "a newcomer who has already responded counts from the day that they join" w
     }
 
     expect example.run(today: "2027-01-09") == accepted_with_cy(closes: "2027-01-09")
+  })
+}
+
+test "a kind that names a team twice is refused, so one person can't complete both" with scenarios {
+  with_tool(() => {
+    expect Example { ..by_outsider, more_quorums: `, {"team": "Security", "needs": 1}` }.run()
+      == refused("kind listing names the team security twice")
   })
 }
