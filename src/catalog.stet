@@ -57,6 +57,9 @@ fn catalog_in(file: CatalogFile) -> Catalog {
     == (are_different(file.reviewers.map(entry => entry.name))
       and are_different(file.kinds.map(entry => entry.name))
       and are_different(file.proposals.map(entry => entry.id))
+      and every kind in file.kinds {
+        are_different(kind.policy.value.quorums.map(quorum => quorum.team))
+      }
       and every entry in file.proposals {
         any kind in file.kinds { kind.name == entry.kind }
       }
