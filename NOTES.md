@@ -15,8 +15,6 @@ SPEC.md leaves these open. Each says what the program does today.
    proposal about that app, or with that person among its authors.
 8. **In whose time zone does a day end?** Without `--today`, in UTC. So a reviewer in California counts
    from about 4 pm on their last day. The alternative is to wait until the day is over everywhere.
-9. **What does a kind mean by naming a team twice?** The larger number, so two entries that each need
-   one are met by one person. They could be added up, or refused as a likely slip.
 10. **Should a response that's dated after today be refused?** It takes effect on its date, and the
     closing date already allows for it. So one that's mistyped as 2072 shows a stalled proposal as
     open until then.
@@ -52,3 +50,4 @@ SPEC.md leaves these open. Each says what the program does today.
   never lowered to fit.
 - The whole catalog is refused if a reviewer, kind or proposal is listed twice, a proposal's kind is
   unknown, or a response or an objection is dated before the announcement.
+- A policy that's built in code may name a team twice, and then needs the larger number.

@@ -65,6 +65,8 @@ A misspelled name would rule nobody out, so the catalog is refused unless:
 
 Repeats in `outsiders` and `apps` are harmless. Anyone may respond or object, listed or not.
 
+It's also refused if a kind names a team twice, even if no proposal uses that kind.
+
 ## The library
 
 In your own project, run `stet add DIR volunteers/objection_periods`, where DIR is this folder, and
@@ -114,7 +116,8 @@ These hold for the command, unless it panics or runs out of memory:
 
 - Once the JSON has been decoded, the catalog has every reviewer and proposal unchanged, and each
   proposal has its own kind's policy. It's refused then exactly when a reviewer, kind or proposal is
-  listed twice, or a conflict or a proposal's kind, app or author is unknown.
+  listed twice, a kind names a team twice, or a conflict or a proposal's kind, app or author is
+  unknown.
 - Only a catalog that has passed those checks is reported on.
 - A report has the decision's status and closing date, a line for each open objection, each team, and
   each counted, awaited and excluded member, and nothing else.

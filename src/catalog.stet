@@ -94,6 +94,13 @@ fn catalog_in(file: CatalogFile) -> Catalog {
     fail listed_twice("proposal", id)
   }
 
+  // One person could complete both of the quorums, where two people were probably meant.
+  for kind in file.kinds {
+    if names.find_repeated(kind.policy.value.quorums.map(quorum => quorum.team)) is some(team) {
+      fail InvalidCatalog { message: "kind {kind.name} names the team {team} twice" }
+    }
+  }
+
   dockets = file.proposals.map(entry => {
     kind = file.kinds.first_where(each => each.name == entry.kind)
       else fail unknown("proposal", entry.id, "kind", entry.kind)

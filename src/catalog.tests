@@ -118,6 +118,12 @@ test "names have to be unique, and kinds have to exist" {
   expect refusal("Listing", "removal") == "proposal p1 has the unknown kind removal"
 }
 
+test "a kind can't name a team twice, even if no proposal uses it" {
+  removal = `{"name": "removal", "available_days": 3, "quorums": [{"team": "legal", "needs": 1},`
+    + ` {"team": "design", "needs": 1}, {"team": "LEGAL", "needs": 2}]}`
+  expect refusal(listing, "{listing}, {removal}") == "kind removal names the team legal twice"
+}
+
 test "every author has to be a person who's listed" {
   expect refusal(`"authors": ["ann"]`, `"authors": ["ann", "BOB"]`) == "it was accepted"
 
