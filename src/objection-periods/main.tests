@@ -1,5 +1,5 @@
 // These tests run the real main on a simulated machine.
-import server/scenarios { CommandResult, run_command, start_command, wait }
+import server/scenarios { CommandResult, move_clock, run_command, start_command, wait }
 import /src/helpers { date }
 
 const demo: Str = embed "../../demo/catalog.json"
@@ -241,5 +241,18 @@ test "a kind that names a team twice is refused, so one person can't complete bo
   with_tool(() => {
     expect Example { ..by_outsider, more_quorums: `, {"team": "Security", "needs": 1}` }.run()
       == refused("kind listing names the team security twice")
+  })
+}
+
+test "without --today, a proposal is accepted at noon in UTC, and no sooner" with scenarios {
+  with_tool(() => {
+    move_clock(date("2027-01-07").start_of_day() + 11h + 59m - Clock.now())
+    catalog = by_outsider.json()
+    expect run_command("-", input: catalog).stdout.starts_with("1 (listing of maps): open\n")
+    expect by_outsider.run(today: "2027-01-07") == accepted_on_silence_of("bob")
+    wait(55s)
+    expect run_command("-", input: catalog).stdout.starts_with("1 (listing of maps): open\n")
+    wait(5s)
+    expect run_command("-", input: catalog) == accepted_on_silence_of("bob")
   })
 }
