@@ -1,6 +1,6 @@
 // These tests run the real main on a simulated machine.
 import server/scenarios { CommandResult, move_clock, run_command, start_command, wait }
-import /src/helpers { date }
+import /src/helpers { date, january }
 
 const demo: Str = embed "../../demo/catalog.json"
 const demo_report: Str = embed "../../demo/2027-01-07.txt"
@@ -254,5 +254,21 @@ test "without --today, a proposal is accepted at noon in UTC, and no sooner" wit
     expect run_command("-", input: catalog).stdout.starts_with("1 (listing of maps): open\n")
     wait(5s)
     expect run_command("-", input: catalog) == accepted_on_silence_of("bob")
+  })
+}
+
+test "without --today, a day counts once it's over in every time zone" (minutes: u16)
+    with scenarios {
+  with_tool(() => {
+    // It's the middle of a minute, since the clock is only set to the nearest millisecond or so.
+    now = january(4).start_of_day() + 1m * Int(minutes) + 30s
+    move_clock(now - Clock.now())
+
+    // The world's clocks run from 12 hours behind UTC to 14 ahead.
+    local_dates = List.filled_by(27, zone => time.date(now + 1h * (zone - 12)))
+    days_over = january(5).through(january(60)).count(day => local_dates.all(local => day < local))
+
+    catalog = by_outsider.json().replace(`"available_days": 2`, `"available_days": 99`)
+    expect run_command("-", input: catalog).stdout.contains("awaited: bob ({days_over} of 99 days")
   })
 }
