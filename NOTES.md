@@ -13,8 +13,6 @@ SPEC.md leaves these open. Each says what the program does today.
    have come at the end of it.
 5. **What is a conflict of interest with?** An app or a person. It rules a reviewer out of every
    proposal about that app, or with that person among its authors.
-8. **In whose time zone does a day end?** Without `--today`, in UTC. So a reviewer in California counts
-   from about 4 pm on their last day. The alternative is to wait until the day is over everywhere.
 10. **Should a response that's dated after today be refused?** It takes effect on its date, and the
     closing date already allows for it. So one that's mistyped as 2072 shows a stalled proposal as
     open until then.

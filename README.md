@@ -37,9 +37,9 @@ A reviewer may have a `joined` date. Neither that day nor any before it is an av
 response or an objection from before then makes them count from that date. The objection blocks as any
 does. Someone who has yet to join is awaited or excluded like any other member.
 
-Without `--today`, it uses today's date in UTC. The file `-` is standard input. The exit code is 0
-whatever the statuses are, 1 for an invalid catalog, 2 for a wrong option or a file that can't be
-read, and 3 if output was lost.
+Without `--today`, it uses today's date at UTC−12, so that a day counts only once it's over everywhere.
+The file `-` is standard input. The exit code is 0 whatever the statuses are, 1 for an invalid catalog,
+2 for a wrong option or a file that can't be read, and 3 if output was lost.
 
 ## The catalog file
 
@@ -131,7 +131,7 @@ These hold for the command, unless it panics or runs out of memory:
   form, and every dash, quotation mark and invisible character.
 - Decoding the JSON, including the refusal of unknown fields.
 - How a name or a date is written in the report, since its proof uses the same code for that.
-- That the command uses the file and the date that it's given, or else today's date in UTC, and its
+- That the command uses the file and the date that it's given, or else today's date at UTC−12, and its
   error messages and exit codes.
 - Size: 2,000 reviewers with 100 absences each, and 1,000 proposals, take about 3 seconds and 40 MB.
   A script checks that catalog's statuses and dates. The time and memory were measured by hand.

@@ -10,7 +10,7 @@ cd "$scratch"
 "$PROGRAM" "$demo/catalog.json" --today 2027-01-07 > out
 diff "$demo/2027-01-07.txt" out
 
-# Without --today, it's today in UTC. The report is made on both sides, in case midnight passes.
+# Without --today, it's today at UTC-12. The report is made on both sides, in case the date turns.
 day=$(date -u -d '3 days ago' +%F)
 cat > recent.json <<END
 {"reviewers": [{"name": "bob", "teams": ["legal"],
@@ -19,9 +19,9 @@ cat > recent.json <<END
  "proposals": [{"id": "1", "kind": "listing", "app": "a", "authors": ["ann"], "announced": "$day"}],
  "outsiders": ["ann"]}
 END
-"$PROGRAM" recent.json --today "$(date -u +%F)" > before
+"$PROGRAM" recent.json --today "$(date -u -d '12 hours ago' +%F)" > before
 TZ=Pacific/Kiritimati "$PROGRAM" recent.json > out
-"$PROGRAM" recent.json --today "$(date -u +%F)" > after
+"$PROGRAM" recent.json --today "$(date -u -d '12 hours ago' +%F)" > after
 cmp -s before out || diff after out
 
 code=0

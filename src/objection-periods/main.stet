@@ -9,7 +9,7 @@ import /src/report
 // Says when each proposal in a catalog file can close, and who is still awaited.
 data Options {
   file: cli.FileOrDash,  // the catalog, as JSON, or - for standard input
-  today: Date?,          // decide as on this date, instead of today's in UTC
+  today: Date?,          // decide as on this date, instead of today's at UTC-12
 }
 
 Options is cli.Cli { file as "FILE", today as "--today DATE" }
@@ -50,7 +50,9 @@ fn main() -> u8 {
   }
 
   catalog = Catalog.from_json(source) catch e { return report_error(1, e.message) }
-  today = options.today else time.date(Clock.now())
+
+  // UTC-12 is the last time zone, so a day that's over there is over for every reviewer.
+  today = options.today else time.date(Clock.now() - 12h)
   print_reports(catalog, today) catch e {
     return report_error(3, "the output is incomplete: {e.text()}")
   }

@@ -16,18 +16,6 @@ test "the demo is reported, from a file or from standard input" with scenarios {
   })
 }
 
-test "without --today, a proposal is accepted at midnight in UTC, and no sooner" with scenarios {
-  with_tool(() => {
-    // The simulated clock starts on March 1, and Ann's two days are the 2nd and the 3rd.
-    catalog =
-      demo.replace(`["zed"], "announced": "2027-01-04"`, `["zed"], "announced": "2027-03-01"`)
-    wait(date("2027-03-04").start_of_day() - Clock.now() - 5s)
-    expect run_command("-", input: catalog).stdout.starts_with("101 (listing of maps): open\n")
-    wait(5s)
-    expect run_command("-", input: catalog).stdout.starts_with("101 (listing of maps): accepted\n")
-  })
-}
-
 test "a stalled proposal says who could still move it" with scenarios {
   with_tool(() => {
     on_leave = demo.replace("2027-01-17", "9999-12-31")
