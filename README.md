@@ -135,6 +135,8 @@ These hold for the command, unless it panics or runs out of memory:
   error messages and exit codes.
 - Size: 2,000 reviewers with 100 absences each, and 1,000 proposals, take about 3 seconds and 40 MB.
   A script checks that catalog's statuses and dates. The time and memory were measured by hand.
+- That long lists of names aren't slow to check. A script tries 200,000 outsiders, as many apps, and a
+  conflict with each.
 - That a very long period, such as 999,999 days for a kind that has to wait for responses, isn't slow.
 
 Whole decisions are also compared with a slow model on generated catalogs, in case a claim and the
