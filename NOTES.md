@@ -1,21 +1,7 @@
 # Notes
 
 ## Open questions for the owner
-SPEC.md leaves these open. Each says what the program does today.
-
-1. **Does an objection that comes after the closing date still block?** Yes. The spec says that an
-   open objection prevents acceptance, with no exception, and the library doesn't know whether the
-   maintainers have acted yet. Take a proposal out of the file once it's carried out.
-2. **Who may object?** Anyone: an author, a reviewer with a conflict, or someone who isn't a reviewer.
-3. **Does a reviewer in two required teams count for both?** Yes, so one person can complete two
-   teams. A kind that needs two different people has to ask one team for two.
-4. **Does the day of the announcement count as an available day?** No, since the announcement may
-   have come at the end of it.
-5. **What is a conflict of interest with?** An app or a person. It rules a reviewer out of every
-   proposal about that app, or with that person among its authors.
-10. **Should a response that's dated after today be refused?** It takes effect on its date, and the
-    closing date already allows for it. So one that's mistyped as 2072 shows a stalled proposal as
-    open until then.
+There are none.
 
 ## Rules that must always hold
 1. I count only after I've responded, or have had the full number of my own available days.
@@ -37,9 +23,20 @@ SPEC.md leaves these open. Each says what the program does today.
   at either end.
 - A character in a name is read and shown in its plain form, so ｂｏｂ is bob and Maps™ is mapstm. Every
   dash is `-`, and every apostrophe or quotation mark is `'`.
+- A conflict of interest is with an app or a person. It rules a reviewer out of every proposal about
+  that app, or with that person among its authors.
+- A reviewer in two required teams counts for both, so one person can complete two teams. A kind that
+  needs two different people has to ask one team for two.
+- The day of the announcement isn't an available day, since the announcement may have come at the end
+  of it.
 - A response from someone who isn't a reviewer is allowed, and counts for nothing.
 - A response counts even if the reviewer was away, and an objection still counts as a response after
   it's withdrawn.
+- A response that's dated after today takes effect on its date, and the closing date already allows
+  for it. So one that's mistyped as 2072 shows a stalled proposal as open until then.
+- Anyone may object: an author, a reviewer with a conflict, or someone who isn't a reviewer.
+- An objection that comes after the closing date still blocks, since the library doesn't know whether
+  the maintainers have acted yet. Take a proposal out of the file once it's carried out.
 - An objection never puts the closing date back, and withdrawing it doesn't start a new period. As a
   reviewer's response, it can bring the date forward.
 - A withdrawal that's dated after today takes effect on its date. An objection that's dated after
@@ -48,4 +45,5 @@ SPEC.md leaves these open. Each says what the program does today.
   never lowered to fit.
 - The whole catalog is refused if a reviewer, kind or proposal is listed twice, a proposal's kind is
   unknown, or a response or an objection is dated before the announcement.
+- A `joined` or an `apps` that's `null` is taken as left out.
 - A policy that's built in code may name a team twice, and then needs the larger number.

@@ -80,7 +80,8 @@ file above.
 ## Limits
 
 - A misspelling that's itself on a list can't be caught. If bobb is an outsider, bob counts toward a
-  proposal of his that's typed as by bobb. Without `apps`, that goes for any proposal's app.
+  proposal of his that's typed as by bobb. Without `apps`, a proposal's misspelled app is taken for a
+  new one.
 - Values that a caller builds in code aren't checked against the lists. Only the command and
   `Catalog.from_json` do that.
 - Changes to a reviewer's teams or free days have no history. They apply to days that have passed too,
@@ -90,8 +91,8 @@ file above.
 
 These hold for every roster, policy, proposal and date that the library is given:
 
-- A reviewer counts exactly when they've joined, and have responded or had the full number of available
-  days since both the announcement and their joining.
+- A reviewer counts exactly when they've joined, and have either responded or had the full number of
+  available days. Only days after both the announcement and their joining are counted.
 - Authors and reviewers with a conflict never count, and no name is on a roster twice. They're known
   only by name, so a misspelling that gets past the lists, as above, rules nobody out.
 - The closing date is the earliest on which enough reviewers from every required team count. There's
@@ -144,5 +145,5 @@ code share a mistake.
 
 The order of dates, and that a proposal has an author and a policy asks for at least one reviewer
 and one day, are checked at run time, when the values are made. `Catalog.from_json` fails on a bad
-one, and code that builds one itself panics. [NOTES.md](NOTES.md) has the questions that the spec
-leaves open.
+one, and code that builds one itself panics. [NOTES.md](NOTES.md) has the rules for the cases
+that the spec leaves open.
