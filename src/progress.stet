@@ -99,6 +99,7 @@ pub fn team_progress(
 
   var counted = List<Name>(), awaited = List<Awaited>(), excluded = List<Excluded>()
   for at, reviewer in roster.reviewers {
+    // Each of the three lists is right for the reviewers so far.
     invariant counted
       == roster.reviewers[..at]
         .filter(each => counts(each, quorum.team, proposal, days, today.day_number()))
