@@ -6,8 +6,9 @@ There are none.
 ## Rules that must always hold
 1. I count only after I've responded, or have had the full number of my own available days.
 2. I never count toward my own proposal, or toward one where I have a conflict of interest.
-3. A proposal closes on the earliest date at which enough reviewers from every required team count:
-   never before, and never after.
+3. A proposal closes on the earliest date at which enough reviewers from every required team count
+   and, if its kind has a wait, either every follower who isn't excluded has had their turn or the
+   wait has ended: never before, and never after.
 4. Nothing is accepted while an objection is open.
 5. Adding an absence never makes a proposal close sooner.
 6. Nobody counts twice for a team, and nothing is accepted before anyone has had a turn.
@@ -15,6 +16,10 @@ There are none.
 8. No catalog gets a report if it has an author or a conflict that matches no known name.
 9. I never count before I've joined, or on days from before I joined.
 10. Giving someone a joining date, or making it later, never makes a proposal close sooner.
+11. If I follow an app and am not excluded, no proposal about it whose kind has a wait is accepted
+    before I've had my turn or the wait has ended.
+12. Following never makes a proposal close sooner, stalls it, or delays it past the wait's end.
+13. If a proposal concerns me and closes before my turn, my list says so.
 
 ## Other rules
 - Names are the same if they differ only in case, spacing, invisible characters or how an accent was
@@ -47,3 +52,10 @@ There are none.
   unknown, or a response or an objection is dated before the announcement.
 - A `joined` or an `apps` that's `null` is taken as left out.
 - A policy that's built in code may name a team twice, and then needs the larger number.
+- A follower who was passed over is shown as having had a turn once they've had it, even if that's
+  after the closing date. Their own list says `missed` until they respond or object.
+- A newcomer's list says `missed` for a proposal that concerns them and closed before they joined.
+- A response or an objection that's dated after today leaves the proposal on its reviewer's list until
+  that date, though the label already allows for it.
+- A name after `--for` that's blank or has a control character is a wrong option, so the exit code is 2
+  even if the catalog is invalid.
