@@ -27,6 +27,7 @@ data ReviewerEntry {
   teams: List<Name>,
   conflicts: List<Name> = [],
   joined: Date?,
+  follows: List<Name> = [],
   schedule: Flat<Schedule>,
 }
 
@@ -82,6 +83,7 @@ fn catalog_in(file: CatalogFile) -> Catalog {
     schedule: entry.schedule.value,
     conflicts: entry.conflicts,
     joined: entry.joined,
+    follows: entry.follows,
   })) catch e {
     fail listed_twice("reviewer", e.name)
   }
@@ -116,8 +118,8 @@ fn catalog_in(file: CatalogFile) -> Catalog {
   Catalog { roster, dockets }
 }
 
-// A misspelled author or conflict would rule nobody out. Responses and objections aren't checked,
-// since anyone may make one.
+// A misspelled author or conflict would rule nobody out, and a follower of a misspelled app would
+// never be waited for. Responses and objections aren't checked, since anyone may make one.
 fn refuse_unknown_names(file: CatalogFile) {
   claim succeeds == file.uses_only_known_names()
 
@@ -135,6 +137,12 @@ fn refuse_unknown_names(file: CatalogFile) {
     for conflict in entry.conflicts {
       if not people.has(conflict) and not apps.has(conflict) {
         fail unknown("reviewer", entry.name, "conflict", conflict)
+      }
+    }
+
+    for app in entry.follows {
+      if not apps.has(app) {
+        fail InvalidCatalog { message: "reviewer {entry.name} follows the unknown app {app}" }
       }
     }
   }
@@ -170,6 +178,7 @@ spec fn CatalogFile.uses_only_known_names(self) -> Bool {
   })
     and every entry in @reviewers {
       every conflict in entry.conflicts { @has_person(conflict) or @has_app(conflict) }
+        and every app in entry.follows { @has_app(app) }
     }
 }
 
@@ -178,6 +187,7 @@ spec fn ReviewerEntry.is_read_as(self, reviewer: Reviewer) -> Bool {
     and reviewer.teams == @teams
     and reviewer.conflicts == @conflicts
     and reviewer.joined == @joined
+    and reviewer.follows == @follows
     and reviewer.schedule == @schedule.value
 }
 

@@ -141,6 +141,19 @@ test "every conflict has to be with a person or an app that's listed" {
     == "reviewer bob has the unknown conflict {conflict}"
 }
 
+test "the apps that a reviewer follows are read, in any spelling and with repeats" {
+  source = valid().replace(`"joined"`, `"follows": ["maps", "Chess", " MAPS "], "joined"`)
+  expect Catalog.from_json(source).roster.reviewers[0].follows
+    == [name("maps"), name("chess"), name("maps")]
+}
+
+test "a reviewer can only follow an app that's listed" {
+  // These are a misspelling, an outsider, a reviewer and a team.
+  app = each("map", "ann", "bob", "legal")
+  expect refusal(`"joined"`, "\"follows\": [\"maps\", \"{app}\"], \"joined\"")
+    == "reviewer bob follows the unknown app {app}"
+}
+
 test "the apps are those that the proposals name, unless there's a list, even an empty one" {
   expect refusal(apps, each("", `, "apps": null`)) == "reviewer bob has the unknown conflict chess"
   expect refusal(apps, `, "apps": []`) == "proposal p1 has the unknown app maps"

@@ -10,6 +10,7 @@ pub data Reviewer {
   schedule: Schedule,
   conflicts: List<Name> = [],  // apps, and people whose proposals they mustn't judge
   joined: Date? = none,        // none if they've been a reviewer all along
+  follows: List<Name> = [],    // apps whose proposals they want a turn at, whatever their teams
 }
 
 pub type Roster { pub readonly reviewers: List<Reviewer> }
