@@ -15,7 +15,7 @@ pub data Schedule { free_days: List<Weekday>, absences: List<Absence> = [] }
 
 Schedule is Json
 
-const last_day: DayNumber = 2_932_896  // 9999-12-31, where the calendar ends
+pub const last_day: DayNumber = 2_932_896  // 9999-12-31, where the calendar ends
 
 // Day 0 is 1970-01-01, which was a Thursday.
 table weekday_at(days_since_thursday: Int) -> Weekday {

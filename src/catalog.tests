@@ -192,6 +192,16 @@ test "a proposal needs an author, and a kind has to give someone a chance" {
   expect refusal(`{"team": "legal", "needs": 1}`, "") == `"kinds[0].quorums": must require a team`
 }
 
+test "a wait for followers is a whole number of days, and null is no wait" {
+  with_wait = valid().replace(`"quorums"`, `"follower_wait": 14, "quorums"`)
+  expect Catalog.from_json(with_wait).dockets[0].policy.follower_wait == 14
+  expect Catalog.from_json(with_wait.replace("14", "null")).dockets[0].policy.follower_wait is none
+  expect refusal(`"quorums"`, "\"follower_wait\": {each(0, -1)}, \"quorums\"")
+    == `"kinds[0].follower_wait": must be at least 1`
+  expect refusal(`"quorums"`, "\"follower_wait\": {each("1.5", `"14"`, "true")}, \"quorums\"")
+    .starts_with(`"kinds[0].follower_wait": `)
+}
+
 test "a damaged file is read or refused, and never panics" (position: u16, new_byte: u8?) {
   var source = valid().into_bytes()
   index = Int(position) % source.size

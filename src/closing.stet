@@ -1,7 +1,7 @@
 // The earliest date on which a proposal can close.
 import json { Json }
 import time { Date, DayNumber }
-import ./availability { Days }
+import ./availability { Days, last_day }
 import ./names { Name }
 import ./proposals { Proposal }
 import ./reviewers { Reviewer, Roster }
@@ -13,7 +13,11 @@ pub data Quorum { team: Name, needs: Headcount }
 pub type Quorums = List<Quorum> where it.size > 0, "must require a team"
 
 // The chance to respond that one kind of proposal requires.
-pub data Policy { available_days: Days, quorums: Quorums }
+pub data Policy {
+  available_days: Days,
+  quorums: Quorums,
+  follower_wait: Days? = none,  // in calendar days, or none if followers aren't waited for
+}
 
 Policy is Json
 
@@ -40,19 +44,87 @@ pub spec fn headcount(
 }
 
 // Whether enough reviewers from every required team have had their turn by `day`.
-pub spec fn may_close(roster: Roster, policy: Policy, proposal: Proposal, day: Int) -> Bool {
+pub spec fn teams_are_complete(
+  roster: Roster,
+  policy: Policy,
+  proposal: Proposal,
+  day: Int,
+) -> Bool {
   every quorum in policy.quorums {
     headcount(roster.reviewers, quorum.team, proposal, policy.available_days, day) >= quorum.needs
   }
 }
 
-// Returns the earliest date on which enough reviewers from every required team have had their turn,
+// Whether `wait` whole days after the announcement's day are over by `day`, or the calendar has run
+// out.
+pub spec fn wait_has_ended(proposal: Proposal, wait: Days, day: Int) -> Bool {
+  day > proposal.announced.day_number() + wait or day >= last_day
+}
+
+pub spec fn followers_had_turns(
+  reviewers: [Reviewer],
+  proposal: Proposal,
+  days: Days,
+  day: Int,
+) -> Bool {
+  every reviewer in reviewers {
+    if reviewer.follows.has(proposal.app) and reviewer.is_impartial(proposal) {
+      reviewer.has_had_turn(proposal, days, day)
+    }
+  }
+}
+
+// Whether by `day` every team is complete, and no follower is still waited for.
+pub spec fn may_close(roster: Roster, policy: Policy, proposal: Proposal, day: Int) -> Bool {
+  teams_are_complete(roster, policy, proposal, day)
+    and (policy.follower_wait is not some(wait)
+      or wait_has_ended(proposal, wait, day)
+      or followers_had_turns(roster.reviewers, proposal, policy.available_days, day))
+}
+
+// Returns the earliest date on which every team is complete and no follower is still waited for,
 // supposing that nobody else responds. Returns none if there's no such date. An objection counts
 // here only as its reviewer's response. It's `decide` that lets an open one prevent acceptance.
 pub fn closing_date(roster: Roster, policy: Policy, proposal: Proposal) -> Date? {
   claim every day: DayNumber {
     (result is some(closes) and closes.day_number() <= day)
       == may_close(roster, policy, proposal, day)
+  }
+
+  complete = try teams_day(roster, policy, proposal)
+  wait = policy.follower_wait else return Date.from_day_number(complete)
+  Date.from_day_number(max(complete, followers_day(roster, proposal, policy.available_days, wait)))
+}
+
+// Returns the first day on which followers who haven't had their turn are passed over.
+pub fn wait_end(proposal: Proposal, wait: Days) -> DayNumber {
+  claim every day: DayNumber { (result <= day) == wait_has_ended(proposal, wait, day) }
+
+  // The wait is compared before it's added, since it may be as large as any Int.
+  announced = proposal.announced.day_number()
+  if wait < last_day - announced { announced + wait + 1 } else { last_day }
+}
+
+// Returns the first day, from the announcement on, on which no follower is waited for.
+fn followers_day(roster: Roster, proposal: Proposal, days: Days, wait: Days) -> DayNumber {
+  ends = wait_end(proposal, wait)
+  var latest = proposal.announced.day_number()
+  for reviewer in roster.reviewers {
+    if not reviewer.follows.has(proposal.app) or reviewer.exclusion(proposal) is not none {
+      continue
+    }
+
+    turn = reviewer.turn_day(proposal, days) else return ends
+    latest = max(latest, turn)
+  }
+
+  min(latest, ends)
+}
+
+// Returns the first day on which every team is complete.
+fn teams_day(roster: Roster, policy: Policy, proposal: Proposal) -> DayNumber? {
+  claim every day: DayNumber {
+    (result is some(first) and first <= day) == teams_are_complete(roster, policy, proposal, day)
   }
 
   var latest = proposal.announced.day_number()
@@ -69,10 +141,10 @@ pub fn closing_date(roster: Roster, policy: Policy, proposal: Proposal) -> Date?
 
   // Nobody has a turn before the announcement, so starting from it didn't delay the date.
   prove every day: DayNumber {
-    if may_close(roster, policy, proposal, day) { proposal.announced.day_number() <= day }
+    if teams_are_complete(roster, policy, proposal, day) { proposal.announced.day_number() <= day }
   }
 
-  Date.from_day_number(latest)
+  latest
 }
 
 // Returns the first day on which enough of one team have had their turn.
@@ -147,6 +219,7 @@ pub spec fn has_less_time(before: Reviewer, after: Reviewer) -> Bool {
   after.name == before.name
     and after.teams == before.teams
     and after.conflicts == before.conflicts
+    and after.follows == before.follows
     and after.schedule.free_days == before.schedule.free_days
     and every absence in before.schedule.absences { after.schedule.absences.has(absence) }
     and (before.joined is not some(earlier)

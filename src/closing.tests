@@ -1,4 +1,6 @@
-import ./helpers { away, january, name, policy, proposal_by, reviewer }
+import ./helpers {
+  away, date, follower, january, name, policy, policy_with_wait, proposal_by, reviewer,
+}
 import ./proposals { Response }
 
 // Their turns end on January 21, 8, 9 and 14.
@@ -80,4 +82,41 @@ test "an absence delays the date only if it takes a free day before the turn is 
 test "a team doesn't stop waiting for members who are all away" {
   roster = Roster([reviewer("bob", ["legal"]), reviewer("cy", ["legal"], [away(1, 31)])])
   expect closing_date(roster, policy(3, [("legal", 2)]), proposal_by("zed")) == january(35)
+}
+
+// Bob completes the only team on January 8.
+fn closes_after(followers: [Reviewer], wait: Days?, proposal: Proposal) -> Date? {
+  closing_date(Roster(followers + [reviewer("bob", ["legal"])]), policy_with_wait(wait), proposal)
+}
+
+test "the slowest follower is waited for, until the wait ends" {
+  // Their turns end on January 9, 14 and 8.
+  followers = [follower("ann", [away(5, 5)]), follower("cy", [away(5, 8)]), follower("dee")]
+  (wait, day) = each((30, 14), (9, 14), (8, 13), (4, 9), (3, 8), (1, 8))
+  expect closes_after(followers, wait, proposal_by("zed")) == january(day)
+}
+
+test "nobody is waited for if the kind has no wait, they follow another app or they're excluded" {
+  ann = follower("ann", [away(5, 8)])
+  expect closes_after([ann], none, proposal_by("zed")) == january(8)
+  expect closes_after([ann], 30, Proposal { ..proposal_by("zed"), app: name("chess") })
+    == january(8)
+  expect closes_after([ann], 30, proposal_by("ann")) == january(8)
+
+  rival = Reviewer { ..ann, conflicts: [name(each("maps", "zed"))] }
+  expect closes_after([rival], 30, proposal_by("zed")) == january(8)
+}
+
+test "following fills no place in a team" {
+  expect closes_after([follower("ann")], 30, proposal_by("bob")) is none
+}
+
+test "however long the wait is, it ends with the calendar" {
+  var ann = follower("ann")
+  ann.schedule.free_days = []
+  days_left = date("9999-12-31").day_number() - january(5).day_number()
+  expect closes_after([ann], days_left - 1, proposal_by("zed")) == date("9999-12-30")
+
+  wait = each(days_left, days_left + 1, Int.max_value())
+  expect closes_after([ann], wait, proposal_by("zed")) == date("9999-12-31")
 }

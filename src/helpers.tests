@@ -30,6 +30,16 @@ pub fn reviewer(called: Str, teams: [Str], absences: [Absence] = []) -> Reviewer
   Reviewer { name: name(called), teams: teams.map(team => name(team)), schedule }
 }
 
+// A reviewer in no team, who follows "maps".
+pub fn follower(called: Str, absences: [Absence] = []) -> Reviewer {
+  Reviewer { ..reviewer(called, [], absences), follows: [name("maps")] }
+}
+
+// Three days from one of legal, and a wait for followers.
+pub fn policy_with_wait(follower_wait: Days?) -> Policy {
+  Policy { ..policy(3, [("legal", 1)]), follower_wait }
+}
+
 pub fn policy(available_days: Days, teams: [(Str, Headcount)]) -> Policy {
   Policy {
     available_days,

@@ -13,7 +13,7 @@ import ./reviewers { Reviewer, Roster }
 data World { reviewers: List<Reviewer>, policy: Policy, proposal: Proposal }
 
 // Everyone has joined and is back by day 50, and four weeks more give four days to anyone who's
-// ever free.
+// ever free. Every wait has ended by day 45.
 const horizon = 90
 
 fn World.days_had(self, reviewer: Reviewer, today: Date) -> Int {
@@ -34,12 +34,13 @@ fn World.has_had_turn(self, reviewer: Reviewer, today: Date) -> Bool {
     or @days_had(reviewer, today) >= @policy.available_days
 }
 
+fn World.is_excluded(self, reviewer: Reviewer) -> Bool {
+  @proposal.authors.any(author => author == reviewer.name or reviewer.conflicts.has(author))
+    or reviewer.conflicts.has(@proposal.app)
+}
+
 fn World.members(self, team: Name) -> List<Reviewer> {
-  @reviewers.filter(reviewer => {
-    is_involved =
-      @proposal.authors.any(author => author == reviewer.name or reviewer.conflicts.has(author))
-    reviewer.teams.has(team) and not is_involved and not reviewer.conflicts.has(@proposal.app)
-  })
+  @reviewers.filter(reviewer => reviewer.teams.has(team) and not @is_excluded(reviewer))
 }
 
 fn World.excluded(self, team: Name) -> List<Excluded> {
@@ -55,9 +56,24 @@ fn World.is_short(self, quorum: Quorum, today: Date) -> Bool {
   @members(quorum.team).count(reviewer => @has_had_turn(reviewer, today)) < quorum.needs
 }
 
+fn World.followers(self) -> List<Reviewer> {
+  @reviewers.filter(reviewer => reviewer.follows.has(@proposal.app))
+}
+
+fn World.is_wait_over(self, today: Date) -> Bool {
+  wait = @policy.follower_wait else return true
+  @proposal.announced.through(today).count(date => date != @proposal.announced and date != today)
+    >= wait
+}
+
+fn World.can_close(self, today: Date) -> Bool {
+  if @policy.quorums.any(quorum => @is_short(quorum, today)) { return false }
+  @is_wait_over(today) or @followers().all(each => @is_excluded(each) or @has_had_turn(each, today))
+}
+
 fn World.closes(self) -> Date? {
   for day in 1..horizon {
-    if not @policy.quorums.any(quorum => @is_short(quorum, january(day))) { return january(day) }
+    if @can_close(january(day)) { return january(day) }
   }
 
   none
@@ -69,7 +85,7 @@ fn World.open_objections(self, today: Date) -> List<Objection> {
 
 fn World.status(self, today: Date) -> Status {
   if not @open_objections(today).is_empty() { return :objected }
-  if not @policy.quorums.any(quorum => @is_short(quorum, today)) { return :accepted }
+  if @can_close(today) { return :accepted }
   if @closes() is none { :stalled } else { :open }
 }
 
@@ -94,6 +110,7 @@ fn any_world(edit rng: Rng) -> World {
       "maps", "chess", "ann", "stranger",
     ])),
     joined: if rng.below(3) == 0 { january(rng.below(35)) } else { none },
+    follows: List.filled_by(rng.below(3), _ => any_of(edit rng, ["maps", "chess", "torch"])),
   })
 
   quorums = List.filled_by(1 + rng.below(2), _ => Quorum {
@@ -117,7 +134,13 @@ fn any_world(edit rng: Rng) -> World {
     }),
   }
 
-  World { reviewers, policy: Policy { available_days: 1 + rng.below(4), quorums }, proposal }
+  policy = Policy {
+    available_days: 1 + rng.below(4),
+    quorums,
+    follower_wait: if rng.below(3) == 0 { none } else { 1 + rng.below(30) },
+  }
+
+  World { reviewers, policy, proposal }
 }
 
 test "a decision agrees with the model" (seed: u64) {
@@ -177,4 +200,17 @@ test "the generated worlds mix open and withdrawn objections" {
     world => 0 < world.open_objections(january(20)).size < world.proposal.objections.size
   )
   expect mixed >= 10
+}
+
+test "the generated worlds are held up by followers, until their turns or until the wait's end" {
+  var rng = random.new(1), by_turns = 0, by_wait = 0
+  for _ in 0..200 {
+    world = any_world(edit rng)
+    closes = world.closes() else continue
+    without_wait = World { ..world, policy: Policy { ..world.policy, follower_wait: none } }
+    if without_wait.closes() == closes { continue }
+    if world.is_wait_over(closes) { by_wait += 1 } else { by_turns += 1 }
+  }
+
+  expect by_turns >= 5 and by_wait >= 5
 }
