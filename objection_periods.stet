@@ -8,6 +8,7 @@ import ./src/availability
 import ./src/catalog
 import ./src/closing
 import ./src/decision
+import ./src/followers
 import ./src/names
 import ./src/progress
 import ./src/proposals
@@ -38,6 +39,8 @@ pub type Quorums = closing.Quorums
 pub type Awaited = progress.Awaited
 pub type Excluded = progress.Excluded
 pub type TeamProgress = progress.TeamProgress
+
+pub type FollowerProgress = followers.FollowerProgress
 
 pub type Decision = decision.Decision
 pub type Status = decision.Status

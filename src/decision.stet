@@ -1,6 +1,7 @@
 // The library's main call, which says where a proposal stands on a given date.
 import time { Date, DayNumber }
 import ./closing { Policy, closing_date, has_less_time, may_close }
+import ./followers { FollowerProgress, follower_progress }
 import ./progress { TeamProgress, team_progress }
 import ./proposals { Objection, Proposal }
 import ./reviewers { Roster }
@@ -14,8 +15,9 @@ pub type Status =
 pub data Decision {
   status: Status,
   closes: Date?,
-  open_objections: List<Objection>,  // in the proposal's order
-  teams: List<TeamProgress>,         // one for each of the policy's quorums, in the same order
+  open_objections: List<Objection>,     // in the proposal's order
+  teams: List<TeamProgress>,            // one for each of the policy's quorums, in the same order
+  followers: FollowerProgress? = none,  // none if there's no wait, or nobody follows the app
 }
 
 pub fn decide(roster: Roster, policy: Policy, proposal: Proposal, today: Date) -> Decision {
@@ -48,7 +50,7 @@ pub fn decide(roster: Roster, policy: Policy, proposal: Proposal, today: Date) -
     result.teams[i].is_accurate(roster, quorum, proposal, policy.available_days, today.day_number())
   }
 
-  // An accepted proposal has left no team short, and has passed over nobody who's awaited.
+  // An accepted proposal has left no team short, or awaiting anyone.
   claim if result.status is :accepted {
     every team in result.teams { team.counted.size >= team.needs and team.awaited.size == 0 }
   }
@@ -59,11 +61,13 @@ pub fn decide(roster: Roster, policy: Policy, proposal: Proposal, today: Date) -
     quorum => team_progress(roster, quorum, proposal, policy.available_days, today)
   )
 
+  followers = follower_progress(roster, policy, proposal, today)
+
   // The closing date is the day that `can_close` asks for.
   prove if closes is some(date) { may_close(roster, policy, proposal, date.day_number()) }
 
   status = status_on(today, closes, is_objected: not open_objections.is_empty())
-  Decision { status, closes, open_objections, teams }
+  Decision { status, closes, open_objections, teams, followers }
 }
 
 fn status_on(today: Date, closes: Date?, is_objected: Bool) -> Status {

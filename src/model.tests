@@ -4,9 +4,10 @@ import time { Date }
 import ./availability { Absence, Schedule, Weekday }
 import ./closing { Policy, Quorum }
 import ./decision { Status, decide }
+import ./followers { FollowerProgress }
 import ./helpers { away, january, name }
 import ./names { Name }
-import ./progress { Excluded }
+import ./progress { Awaited, Excluded }
 import ./proposals { Objection, Proposal, Response }
 import ./reviewers { Reviewer, Roster }
 
@@ -44,12 +45,14 @@ fn World.members(self, team: Name) -> List<Reviewer> {
 }
 
 fn World.excluded(self, team: Name) -> List<Excluded> {
-  @reviewers
-    .filter(reviewer => reviewer.teams.has(team) and not @members(team).has(reviewer))
-    .map(reviewer => Excluded {
-      name: reviewer.name,
-      reason: if @proposal.authors.has(reviewer.name) { :author } else { :conflict },
-    })
+  @excluded_among(@reviewers.filter(reviewer => reviewer.teams.has(team)))
+}
+
+fn World.excluded_among(self, reviewers: [Reviewer]) -> List<Excluded> {
+  reviewers.filter(reviewer => @is_excluded(reviewer)).map(reviewer => Excluded {
+    name: reviewer.name,
+    reason: if @proposal.authors.has(reviewer.name) { :author } else { :conflict },
+  })
 }
 
 fn World.is_short(self, quorum: Quorum, today: Date) -> Bool {
@@ -87,6 +90,25 @@ fn World.status(self, today: Date) -> Status {
   if not @open_objections(today).is_empty() { return :objected }
   if @can_close(today) { return :accepted }
   if @closes() is none { :stalled } else { :open }
+}
+
+fn World.follower_progress(self, today: Date) -> FollowerProgress? {
+  if @policy.follower_wait is none or @followers().is_empty() { return none }
+
+  dates = january(1).through(january(horizon))
+  included = @followers().filter(each => not @is_excluded(each))
+  pending = included.filter(each => not @has_had_turn(each, today))
+  FollowerProgress {
+    wait_ends: dates.filter(date => @is_wait_over(date)).min() else panic("every wait ends"),
+    had_turn: included.filter(each => @has_had_turn(each, today)).map(each => each.name),
+    awaited: pending.filter(_ => not @is_wait_over(today)).map(each => Awaited {
+      name: each.name,
+      days_had: @days_had(each, today),
+      counts_from: dates.filter(date => @has_had_turn(each, date)).min(),
+    }),
+    passed_over: pending.filter(_ => @is_wait_over(today)).map(each => each.name),
+    excluded: @excluded_among(@followers()),
+  }
 }
 
 fn any_of(edit rng: Rng, choices: [Str]) -> Name { name(choices[rng.below(choices.size)]) }
@@ -151,6 +173,7 @@ test "a decision agrees with the model" (seed: u64) {
   expect decided.closes == world.closes()
   expect decided.status == world.status(today)
   expect decided.open_objections == world.open_objections(today)
+  expect decided.followers == world.follower_progress(today)
   for i, quorum in world.policy.quorums {
     counted = world.members(quorum.team).filter(member => world.has_had_turn(member, today))
     expect decided.teams[i].counted == counted.map(each => each.name)

@@ -80,6 +80,20 @@ pub spec fn TeamProgress.is_accurate(
     }
 }
 
+// `turn` is the reviewer's `turn_day`, which the caller has already worked out.
+pub fn as_awaited(
+  reviewer: Reviewer,
+  proposal: Proposal,
+  turn: DayNumber?,
+  today: Date,
+) -> Awaited {
+  Awaited {
+    name: reviewer.name,
+    days_had: reviewer.schedule.count_available(reviewer.start_day(proposal), today.day_number()),
+    counts_from: turn.map(day => Date.from_day_number(day)),
+  }
+}
+
 pub fn team_progress(
   roster: Roster,
   quorum: Quorum,
@@ -129,14 +143,7 @@ pub fn team_progress(
     if turn is some(day) and day <= today.day_number() {
       counted.push(reviewer.name)
     } else {
-      awaited.push(Awaited {
-        name: reviewer.name,
-        days_had: reviewer.schedule.count_available(
-          reviewer.start_day(proposal),
-          today.day_number(),
-        ),
-        counts_from: turn.map(day => Date.from_day_number(day)),
-      })
+      awaited.push(as_awaited(reviewer, proposal, turn, today))
     }
   }
 
