@@ -3,6 +3,7 @@ import time { Date }
 import ./availability { Days }
 import ./catalog { Docket }
 import ./decision { Decision }
+import ./followers { FollowerProgress }
 import ./names { Name }
 import ./progress { Awaited, Excluded, TeamProgress }
 import ./proposals { Objection }
@@ -34,6 +35,7 @@ pub fn describe(docket: Docket, decided: Decision) -> Text {
     text.add(describe_team(team, days))
   }
 
+  if decided.followers is some(progress) { text.add(describe_followers(progress, days)) }
   text
 }
 
@@ -48,18 +50,55 @@ fn describe_team(team: TeamProgress, days: Days) -> Text {
     text.add("    counted: {name}\n")
   }
 
-  spec above_awaited = text.bytes
-  for at, awaited in team.awaited {
+  text.add(list_awaited(team.awaited, days))
+  text.add(list_excluded(team.excluded))
+  text
+}
+
+fn describe_followers(progress: FollowerProgress, days: Days) -> Text {
+  claim result.bytes == follower_lines(progress, days)
+
+  var text = "  followers: wait ends {progress.wait_ends}\n"
+  spec heading = text.bytes
+  for at, name in progress.had_turn {
+    invariant text.bytes == heading + progress.had_turn[..at].flat_map(each => had_turn_line(each))
+
+    text.add("    had a turn: {name}\n")
+  }
+
+  text.add(list_awaited(progress.awaited, days))
+
+  spec above_passed_over = text.bytes
+  for at, name in progress.passed_over {
     invariant text.bytes
-      == above_awaited + team.awaited[..at].flat_map(each => awaited_line(each, days))
+      == above_passed_over + progress.passed_over[..at].flat_map(each => passed_over_line(each))
+
+    text.add("    passed over: {name}\n")
+  }
+
+  text.add(list_excluded(progress.excluded))
+  text
+}
+
+fn list_awaited(people: [Awaited], days: Days) -> Text {
+  claim result.bytes == people.flat_map(each => awaited_line(each, days))
+
+  var text = ""
+  for at, awaited in people {
+    invariant text.bytes == people[..at].flat_map(each => awaited_line(each, days))
 
     text.add("    awaited: {describe_awaited(awaited, days)}\n")
   }
 
-  spec above_excluded = text.bytes
-  for at, excluded in team.excluded {
-    invariant text.bytes
-      == above_excluded + team.excluded[..at].flat_map(each => excluded_line(each))
+  text
+}
+
+fn list_excluded(people: [Excluded]) -> Text {
+  claim result.bytes == people.flat_map(each => excluded_line(each))
+
+  var text = ""
+  for at, excluded in people {
+    invariant text.bytes == people[..at].flat_map(each => excluded_line(each))
 
     text.add("    excluded: {excluded.name} ({excluded.reason.name})\n")
   }
@@ -83,6 +122,7 @@ pub spec fn report_lines(docket: Docket, decided: Decision) -> [u8] {
     + closing_line(decided.closes)
     + decided.open_objections.flat_map(each => objection_line(each))
     + decided.teams.flat_map(each => team_lines(each, docket.policy.available_days))
+    + follower_lines(decided.followers, docket.policy.available_days)
 }
 
 spec fn closing_line(closes: Date?) -> [u8] {
@@ -100,6 +140,19 @@ spec fn team_lines(team: TeamProgress, days: Days) -> [u8] {
     + team.awaited.flat_map(each => awaited_line(each, days))
     + team.excluded.flat_map(each => excluded_line(each))
 }
+
+spec fn follower_lines(followed: FollowerProgress?, days: Days) -> [u8] {
+  progress = followed else return []
+  "  followers: wait ends {progress.wait_ends}\n".bytes
+    + progress.had_turn.flat_map(each => had_turn_line(each))
+    + progress.awaited.flat_map(each => awaited_line(each, days))
+    + progress.passed_over.flat_map(each => passed_over_line(each))
+    + progress.excluded.flat_map(each => excluded_line(each))
+}
+
+spec fn had_turn_line(name: Name) -> [u8] { "    had a turn: {name}\n".bytes }
+
+spec fn passed_over_line(name: Name) -> [u8] { "    passed over: {name}\n".bytes }
 
 spec fn counted_line(name: Name) -> [u8] { "    counted: {name}\n".bytes }
 

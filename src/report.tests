@@ -1,5 +1,5 @@
 import ./decision { decide }
-import ./helpers { away, january, name, policy, proposal_by, reviewer }
+import ./helpers { away, follower, january, name, policy, policy_with_wait, proposal_by, reviewer }
 import ./proposals { Proposal, Response }
 import ./reviewers { Reviewer, Roster }
 
@@ -82,6 +82,53 @@ test "an author who's misspelled in code shows, since they're awaited or counted
       legal: 1 counted, 1 needed
         counted: ann
         excluded: cy (author)
+
+    """
+}
+
+test "followers come after the teams, in groups that are each in the roster's order" {
+  roster = Roster([
+    Reviewer { ..follower("eve"), conflicts: [name("maps")] },
+    follower("gus", [away(6, 15)]),
+    follower("hal"),
+    follower("ann"),
+    Reviewer { ..follower("bob"), teams: [name("legal")] },
+    follower("cy", [away(5, 8)]),
+  ])
+
+  docket = Docket {
+    id: name("9"),
+    kind: name("listing"),
+    policy: policy_with_wait(5),
+    proposal: proposal_by("ann"),
+  }
+
+  expect report_on(9, roster, docket) == """
+    9 (listing of maps): open
+      earliest closing date: 2027-01-10
+      legal: 1 counted, 1 needed
+        counted: bob
+      followers: wait ends 2027-01-10
+        had a turn: hal
+        had a turn: bob
+        awaited: gus (1 of 3 days, counts from 2027-01-20)
+        awaited: cy (0 of 3 days, counts from 2027-01-14)
+        excluded: eve (conflict)
+        excluded: ann (author)
+
+    """
+  expect report_on(10, roster, docket) == """
+    9 (listing of maps): accepted
+      earliest closing date: 2027-01-10
+      legal: 1 counted, 1 needed
+        counted: bob
+      followers: wait ends 2027-01-10
+        had a turn: hal
+        had a turn: bob
+        passed over: gus
+        passed over: cy
+        excluded: eve (conflict)
+        excluded: ann (author)
 
     """
 }

@@ -260,3 +260,158 @@ test "without --today, a day counts once it's over in every time zone" (minutes:
     expect run_command("-", input: catalog).stdout.contains("awaited: bob ({days_over} of 99 days")
   })
 }
+
+// A catalog in which Ann, of design, is free at weekends and follows maps, and Bob, of security, is
+// free every day. A listing of maps was announced on Monday, January 4. It needs two days from one
+// of security, and waits 14 for followers. Each field is a piece of the JSON.
+data Followed {
+  follows: Text = `["maps"]`,
+  more_of_ann: Text = "",
+  more_of_bob: Text = "",
+  wait: Text = `, "follower_wait": 14`,
+  author: Text = "zed",
+  responses: Text = "[]",
+  objections: Text = "[]",
+}
+
+fn Followed.json(self) -> Text {
+  """
+    \{"reviewers": [
+      \{"name": "ann", "teams": ["design"], "free_days": ["sat", "sun"], "follows": {@follows}
+       {@more_of_ann}},
+      \{"name": "bob", "teams": ["security"], "free_days": {every_day}{@more_of_bob}}],
+     "kinds": [
+      \{"name": "listing", "available_days": 2, "quorums": [\{"team": "security", "needs": 1}]
+       {@wait}}],
+     "proposals": [
+      \{"id": "1", "kind": "listing", "app": "maps", "authors": ["{@author}"],
+       "announced": "2027-01-04", "responses": {@responses}, "objections": {@objections}}],
+     "outsiders": ["zed"]}
+    """
+}
+
+fn Followed.run(self, today: Str = "2027-01-07") -> CommandResult {
+  run_command("- --today {today}", input: @json())
+}
+
+fn absent(from: Str, to: Str) -> Text {
+  ", \"absences\": [\{\"from\": \"{from}\", \"to\": \"{to}\"}]"
+}
+
+const ann_on_the_5th = `[{"by": "ann", "on": "2027-01-05"}]`
+
+// The report on that catalog once Bob counts, with Ann's line under the followers.
+fn followed_report(
+  status: Str,
+  closes: Str,
+  ann: Str,
+  wait_ends: Str = "2027-01-19",
+) -> CommandResult {
+  CommandResult {
+    stdout: """
+      1 (listing of maps): {status}
+        earliest closing date: {closes}
+        security: 1 counted, 1 needed
+          counted: bob
+        followers: wait ends {wait_ends}
+          {ann}
+
+      """,
+  }
+}
+
+test "a complete team waits for a follower's turn, if the kind has a wait" with scenarios {
+  with_tool(() => {
+    for follows in [`["maps"]`, `["maps", " MAPS "]`] {
+      expect Followed { follows }.run() == followed_report(
+        "open",
+        "2027-01-11",
+        "awaited: ann (0 of 2 days, counts from 2027-01-11)",
+      )
+    }
+
+    expect Followed {}.run("2027-01-11")
+      == followed_report("accepted", "2027-01-11", "had a turn: ann")
+    expect Followed { wait: "" }.run() == accepted_on_silence_of("bob")
+  })
+}
+
+test "a follower who's away is passed over when the wait ends, even if a team is short"
+    with scenarios {
+  with_tool(() => {
+    ann_away = Followed { more_of_ann: absent("2027-01-08", "2027-01-24") }
+    expect ann_away.run("2027-01-18")
+      == followed_report("open", "2027-01-19", "awaited: ann (0 of 2 days, counts from 2027-02-01)")
+    expect ann_away.run("2027-01-19")
+      == followed_report("accepted", "2027-01-19", "passed over: ann")
+
+    both_away = Followed { ..ann_away, more_of_bob: absent("2027-01-05", "2027-01-20") }
+    expect both_away.run("2027-01-19") == CommandResult {
+      stdout: """
+        1 (listing of maps): open
+          earliest closing date: 2027-01-23
+          security: 0 counted, 1 needed
+            awaited: bob (0 of 2 days, counts from 2027-01-23)
+          followers: wait ends 2027-01-19
+            passed over: ann
+
+        """,
+    }
+  })
+}
+
+test "a follower's turn ends with a response or an objection, and starts once they've joined"
+    with scenarios {
+  with_tool(() => {
+    expect Followed { responses: ann_on_the_5th }.run()
+      == followed_report("accepted", "2027-01-07", "had a turn: ann")
+    expect Followed { objections: ann_on_the_5th }.run() == CommandResult {
+      stdout: """
+        1 (listing of maps): objected
+          earliest closing date: 2027-01-07
+          open objection from ann, dated 2027-01-05
+          security: 1 counted, 1 needed
+            counted: bob
+          followers: wait ends 2027-01-19
+            had a turn: ann
+
+        """,
+    }
+
+    expect Followed { more_of_ann: `, "joined": "2027-01-09"` }.run()
+      == followed_report("open", "2027-01-17", "awaited: ann (0 of 2 days, counts from 2027-01-17)")
+  })
+}
+
+test "an excluded follower isn't waited for, and no follower stands in for a team" with scenarios {
+  with_tool(() => {
+    expect Followed { author: "ann" }.run()
+      == followed_report("accepted", "2027-01-07", "excluded: ann (author)")
+    expect Followed { more_of_ann: `, "conflicts": ["zed"]` }.run()
+      == followed_report("accepted", "2027-01-07", "excluded: ann (conflict)")
+    expect Followed { author: "bob", responses: ann_on_the_5th }.run().stdout
+      .starts_with("1 (listing of maps): stalled\n")
+  })
+}
+
+test "following an unknown app is refused, and so is a wait of no days" with scenarios {
+  with_tool(() => {
+    expect Followed { follows: `["map"]` }.run()
+      == refused("reviewer ann follows the unknown app map")
+    expect Followed { wait: `, "follower_wait": 0` }.run()
+      == refused(`"kinds[0].follower_wait": must be at least 1`)
+  })
+}
+
+test "a follower on indefinite leave doesn't stall a proposal, however long the wait"
+    with scenarios {
+  with_tool(() => {
+    on_leave = Followed {
+      wait: `, "follower_wait": 9999999`,
+      more_of_ann: absent("2027-01-05", "9999-12-31"),
+    }
+
+    ann = "awaited: ann (0 of 2 days, counts only by responding)"
+    expect on_leave.run() == followed_report("open", "9999-12-31", ann, wait_ends: "9999-12-31")
+  })
+}
