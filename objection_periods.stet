@@ -12,6 +12,7 @@ import ./src/followers
 import ./src/names
 import ./src/progress
 import ./src/proposals
+import ./src/reminders
 import ./src/reviewers
 
 pub type Name = names.Name
@@ -49,6 +50,10 @@ pub type Catalog = catalog.Catalog
 pub type Docket = catalog.Docket
 pub type InvalidCatalog = catalog.InvalidCatalog
 
+pub type Label = reminders.Label
+pub type Reminder = reminders.Reminder
+pub type UnknownReviewer = reminders.UnknownReviewer
+
 // Says where a proposal stands on `today`, when it can close, and who is still awaited.
 pub fn decide(roster: Roster, policy: Policy, proposal: Proposal, today: Date) -> Decision {
   claim result == decision.decide(roster, policy, proposal, today)
@@ -64,4 +69,11 @@ pub fn closing_date(roster: Roster, policy: Policy, proposal: Proposal) -> Date?
   claim result == closing.closing_date(roster, policy, proposal)
 
   closing.closing_date(roster, policy, proposal)
+}
+
+// Returns one reviewer's list: the proposals that they've missed, will miss or can still review, by
+// closing date.
+pub fn reminders_for(catalog: Catalog, name: Name, today: Date) -> List<Reminder>
+    fails UnknownReviewer {
+  reminders.reminders_for(catalog, name, today)
 }

@@ -70,7 +70,7 @@ pub fn decide(roster: Roster, policy: Policy, proposal: Proposal, today: Date) -
   Decision { status, closes, open_objections, teams, followers }
 }
 
-fn status_on(today: Date, closes: Date?, is_objected: Bool) -> Status {
+pub fn status_on(today: Date, closes: Date?, is_objected: Bool) -> Status {
   if is_objected { return :objected }
   date = closes else return :stalled
   if today.is_before(date) { :open } else { :accepted }

@@ -2,6 +2,7 @@
 import random { Rng }
 import time { Date }
 import ./availability { Absence, Schedule, Weekday }
+import ./catalog { Catalog, Docket }
 import ./closing { Policy, Quorum }
 import ./decision { Status, decide }
 import ./followers { FollowerProgress }
@@ -9,6 +10,7 @@ import ./helpers { away, january, name }
 import ./names { Name }
 import ./progress { Awaited, Excluded }
 import ./proposals { Objection, Proposal, Response }
+import ./reminders { Label, reminders_for }
 import ./reviewers { Reviewer, Roster }
 
 data World { reviewers: List<Reviewer>, policy: Policy, proposal: Proposal }
@@ -111,6 +113,19 @@ fn World.follower_progress(self, today: Date) -> FollowerProgress? {
   }
 }
 
+fn World.label(self, reviewer: Reviewer, today: Date) -> Label? {
+  is_asked = @policy.quorums.any(quorum => @members(quorum.team).has(reviewer))
+  has_spoken = @proposal.responses.any(each => each.by == reviewer.name and each.on <= today)
+    or @proposal.objections.any(each => each.by == reviewer.name and each.on <= today)
+  if not is_asked and not @followers().has(reviewer) { return none }
+  if @is_excluded(reviewer) or has_spoken { return none }
+  if @closes() is some(closes) and not @has_had_turn(reviewer, closes) {
+    return if closes <= today { :missed } else { :will_miss }
+  }
+
+  if @status(today) is :accepted { none } else { :to_review }
+}
+
 fn any_of(edit rng: Rng, choices: [Str]) -> Name { name(choices[rng.below(choices.size)]) }
 
 fn any_absence(edit rng: Rng) -> Absence {
@@ -191,6 +206,25 @@ test "a decision agrees with the model" (seed: u64) {
   }
 }
 
+test "each reviewer's list agrees with the model" (seed: u64) {
+  var rng = random.new(seed)
+  world = any_world(edit rng)
+  today = january(rng.below(50))
+  docket = Docket {
+    id: name("1"),
+    kind: name("listing"),
+    policy: world.policy,
+    proposal: world.proposal,
+  }
+
+  catalog = Catalog { roster: Roster(world.reviewers), dockets: [docket] }
+  for reviewer in world.reviewers {
+    listed = reminders_for(catalog, reviewer.name, today)
+    expect listed.size <= 1 and listed.first()?.label == world.label(reviewer, today)
+    expect listed.all(each => each.status == world.status(today) and each.closes == world.closes())
+  }
+}
+
 test "another absence never brings the date forward" (seed: u64) {
   var rng = random.new(seed), world = any_world(edit rng)
   before = decide(Roster(world.reviewers), world.policy, world.proposal, january(20))
@@ -214,6 +248,14 @@ test "the generated worlds reach every status" {
   var rng = random.new(1)
   statuses = List.filled_by(200, _ => any_world(edit rng).status(january(20)))
   for status in Status.all { expect statuses.count(each => each == status) >= 10 }
+}
+
+test "the generated worlds reach every label" {
+  var rng = random.new(1)
+  worlds = List.filled_by(200, _ => any_world(edit rng))
+  labels =
+    worlds.flat_map(world => world.reviewers.filter_map(each => world.label(each, january(20))))
+  for label in Label.all { expect labels.count(each => each == label) >= 10 }
 }
 
 test "the generated worlds mix open and withdrawn objections" {
