@@ -1,4 +1,4 @@
-// Words a decision for the maintainers.
+// Words a decision for the maintainers, and a list for one reviewer.
 import time { Date }
 import ./availability { Days }
 import ./catalog { Docket }
@@ -7,6 +7,7 @@ import ./followers { FollowerProgress }
 import ./names { Name }
 import ./progress { Awaited, Excluded, TeamProgress }
 import ./proposals { Objection }
+import ./reminders { Label, Reminder }
 
 pub fn describe(docket: Docket, decided: Decision) -> Text {
   claim result.bytes == report_lines(docket, decided)
@@ -114,6 +115,26 @@ fn describe_awaited(awaited: Awaited, days: Days) -> Text {
   }
 
   "{awaited.name} ({awaited.days_had} of {days.with_noun("day", "days")}, {outlook})"
+}
+
+pub fn describe_list(name: Name, listed: [Reminder]) -> Text {
+  if listed.is_empty() { return "nothing for {name}\n" }
+
+  var text = ""
+  for reminder in listed { text.add(describe_reminder(reminder)) }
+  text
+}
+
+fn describe_reminder(reminder: Reminder) -> Text {
+  title = "{reminder.id} ({reminder.kind} of {reminder.app})"
+  closes = if reminder.closes is some(date) { "closing date {date}" } else { "no closing date" }
+  "{label_words(reminder.label)}: {title}, {reminder.status.name}, {closes}\n"
+}
+
+table label_words(label: Label) -> Str {
+  :missed    => "missed"
+  :will_miss => "will miss"
+  :to_review => "to review"
 }
 
 // The report's layout, which the code above is proved to follow. Each item of each list has a line.

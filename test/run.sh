@@ -28,3 +28,8 @@ code=0
 "$PROGRAM" recent.json > /dev/full 2> err || code=$?
 test "$code" = 3
 grep -q 'the output is incomplete' err
+
+code=0
+"$PROGRAM" recent.json --for bob > /dev/full 2> err || code=$?
+test "$code" = 3
+grep -q 'the output is incomplete' err

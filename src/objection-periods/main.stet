@@ -1,7 +1,7 @@
-// objection-periods FILE [--today DATE]
+// objection-periods FILE [--today DATE] [--for NAME]
 import cli
 import io
-import objection_periods { Catalog, decide }
+import objection_periods { Catalog, Name, UnknownReviewer, decide, reminders_for }
 import system
 import time { Date }
 import /src/report
@@ -10,9 +10,12 @@ import /src/report
 data Options {
   file: cli.FileOrDash,  // the catalog, as JSON, or - for standard input
   today: Date?,          // decide as on this date, instead of today's at UTC-12
+  reviewer: Name?,       // print this reviewer's list, instead of the reports
 }
 
-Options is cli.Cli { file as "FILE", today as "--today DATE" }
+Options is cli.Cli {
+  file as "FILE", today as "--today DATE", reviewer as "--for NAME"
+}
 
 // Prints the message on standard error, with any control characters escaped, and returns the code.
 fn report_error(exit_code: u8, message: Str) -> u8 {
@@ -40,9 +43,15 @@ fn print_reports(catalog: Catalog, today: Date) fails io.Error {
   })
 }
 
+fn print_list(catalog: Catalog, name: Name, today: Date) fails io.Error | UnknownReviewer {
+  listed = reminders_for(catalog, name, today)
+  io.with_stdout(print => print(report.describe_list(name, listed)))
+}
+
 fn main() -> u8 {
-  // No catalog gets a report unless its names have been checked.
+  // No catalog gets a report or a list unless its names have been checked.
   claim before print_reports(reported, _) { Catalog.from_json returned reported }
+  claim before print_list(listed, _, _) { Catalog.from_json returned listed }
 
   options = cli.read<Options>("objection-periods") catch e { return cli.report(e) }
   source = io.reader_or_stdin(options.file.path()).read_all() catch e {
@@ -53,8 +62,17 @@ fn main() -> u8 {
 
   // UTC-12 is the last time zone, so a day that's over there is over for every reviewer.
   today = options.today else time.date(Clock.now() - 12h)
-  print_reports(catalog, today) catch e {
-    return report_error(3, "the output is incomplete: {e.text()}")
+  {
+    if options.reviewer is some(name) {
+      print_list(catalog, name, today)
+    } else {
+      print_reports(catalog, today)
+    }
+  } catch e {
+    return match e {
+      UnknownReviewer(unknown) => report_error(2, "{unknown.name} isn't a reviewer")
+      io.Error(lost) => report_error(3, "the output is incomplete: {lost.text()}")
+    }
   }
 
   0

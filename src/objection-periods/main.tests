@@ -272,6 +272,8 @@ data Followed {
   author: Text = "zed",
   responses: Text = "[]",
   objections: Text = "[]",
+  more_kinds: Text = "",
+  more_proposals: Text = "",
 }
 
 fn Followed.json(self) -> Text {
@@ -282,10 +284,12 @@ fn Followed.json(self) -> Text {
       \{"name": "bob", "teams": ["security"], "free_days": {every_day}{@more_of_bob}}],
      "kinds": [
       \{"name": "listing", "available_days": 2, "quorums": [\{"team": "security", "needs": 1}]
-       {@wait}}],
+       {@wait}}
+      {@more_kinds}],
      "proposals": [
       \{"id": "1", "kind": "listing", "app": "maps", "authors": ["{@author}"],
-       "announced": "2027-01-04", "responses": {@responses}, "objections": {@objections}}],
+       "announced": "2027-01-04", "responses": {@responses}, "objections": {@objections}}
+      {@more_proposals}],
      "outsiders": ["zed"]}
     """
 }
@@ -413,5 +417,75 @@ test "a follower on indefinite leave doesn't stall a proposal, however long the 
 
     ann = "awaited: ann (0 of 2 days, counts only by responding)"
     expect on_leave.run() == followed_report("open", "9999-12-31", ann, wait_ends: "9999-12-31")
+  })
+}
+
+fn Followed.list_for(self, name: Str, today: Str = "2027-01-07") -> CommandResult {
+  run_command("- --for {name} --today {today}", input: @json())
+}
+
+fn prints(lines: Str) -> CommandResult { CommandResult { stdout: "{lines}\n" } }
+
+test "a follower's list has a proposal to review until it's accepted" with scenarios {
+  with_tool(() => {
+    expect Followed {}.list_for("ANN")
+      == prints("to review: 1 (listing of maps), open, closing date 2027-01-11")
+    expect Followed {}.list_for("ANN", "2027-01-11") == prints("nothing for ann")
+  })
+}
+
+test "a follower who's away is told what they'll miss or missed, until they respond"
+    with scenarios {
+  with_tool(() => {
+    ann_away = Followed { more_of_ann: absent("2027-01-08", "2027-01-24") }
+    expect ann_away.list_for("ANN")
+      == prints("will miss: 1 (listing of maps), open, closing date 2027-01-19")
+    for today in ["2027-01-19", "2027-02-05"] {
+      expect ann_away.list_for("ANN", today)
+        == prints("missed: 1 (listing of maps), accepted, closing date 2027-01-19")
+    }
+
+    responded = Followed { ..ann_away, responses: `[{"by": "ann", "on": "2027-01-30"}]` }
+    expect responded.list_for("ANN", "2027-02-05") == prints("nothing for ann")
+  })
+}
+
+test "there's no list for someone who isn't a reviewer, or from an invalid catalog" with scenarios {
+  with_tool(() => {
+    expect Followed {}.list_for("Zed")
+      == CommandResult { exit_code: 2, stderr: "objection-periods: zed isn't a reviewer\n" }
+
+    blank = Followed {}.list_for("\u{200b}")
+    expect blank.exit_code == 2 and blank.stdout == ""
+    for name in ["ann", "zed"] {
+      expect Followed { follows: `["map"]` }.list_for(name)
+        == refused("reviewer ann follows the unknown app map")
+    }
+  })
+}
+
+fn about_chess(id: Int, kind: Str, author: Str, day: Int) -> Text {
+  """
+    , \{"id": "{id}", "kind": "{kind}", "app": "chess", "authors": ["{author}"],
+       "announced": "{january(day)}"}
+    """
+}
+
+test "a list goes by closing date, and ends with the proposals that have none" with scenarios {
+  with_tool(() => {
+    example = Followed {
+      more_kinds: `, {"name": "removal", "available_days": 2,`
+        + ` "quorums": [{"team": "security", "needs": 2}]}`,
+      more_proposals: about_chess(2, "removal", "zed", day: 4)
+        + about_chess(3, "listing", "zed", day: 6)
+        + about_chess(4, "listing", "bob", day: 5)
+        + about_chess(5, "listing", "zed", day: 1),
+    }
+
+    expect example.list_for("bob") == prints("""
+      to review: 3 (listing of chess), open, closing date 2027-01-09
+      to review: 1 (listing of maps), open, closing date 2027-01-11
+      to review: 2 (removal of chess), stalled, no closing date
+      """)
   })
 }
