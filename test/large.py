@@ -46,3 +46,35 @@ for i, report in enumerate(reports):
     status = "accepted" if closes <= 50 else "open"
     expected = [f"p{i} (k{days} of a): {status}", f"  earliest closing date: {day(closes)}"]
     assert report.splitlines()[:2] == expected, report
+
+# The same catalog, where everyone follows the app and 20 others, and every kind waits 60 days. Some
+# followers are on indefinite leave, so nothing closes before the wait's end.
+followed = json.loads(catalog)
+followed["apps"] = [f"a{n}" for n in range(20)] + ["a"]
+for each in followed["reviewers"]:
+    each["follows"] = followed["apps"]
+for each in followed["kinds"]:
+    each["follower_wait"] = 60
+
+# r1999 loses their first 10 available days, so their turn comes 20 days after the others'.
+followed["reviewers"][-1]["absences"].append({"from": day(1), "to": day(20)})
+catalog = json.dumps(followed)
+
+command = [os.environ["PROGRAM"], "-", "--today", day(70)]
+reports = subprocess.check_output(command, input=catalog, text=True).split("\n\n")
+assert len(reports) == PROPOSALS
+reminders = []
+for i, report in enumerate(reports):
+    days = 1 + i % 50
+    closes = max(2 * days + 1, 61)
+    status = "accepted" if closes <= 70 else "open"
+    expected = [f"p{i} (k{days} of a): {status}", f"  earliest closing date: {day(closes)}"]
+    teams, followers = report.split(f"  followers: wait ends {day(61)}\n")
+    assert teams.splitlines()[:2] == expected, report
+    assert len(followers.splitlines()) == REVIEWERS
+    if closes < 2 * days + 21:
+        label = "missed" if closes <= 70 else "will miss"
+        reminders.append((closes, i, f"{label}: p{i} (k{days} of a), {status}, closing date {day(closes)}"))
+
+listed = subprocess.check_output(command + ["--for", "r1999"], input=catalog, text=True)
+assert listed.splitlines() == [line for _, _, line in sorted(reminders)]
