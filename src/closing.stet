@@ -107,9 +107,22 @@ pub fn wait_end(proposal: Proposal, wait: Days) -> DayNumber {
 
 // Returns the first day, from the announcement on, on which no follower is waited for.
 fn followers_day(roster: Roster, proposal: Proposal, days: Days, wait: Days) -> DayNumber {
+  claim every day: DayNumber {
+    (result <= day)
+      == (proposal.announced.day_number() <= day
+        and (wait_has_ended(proposal, wait, day)
+          or followers_had_turns(roster.reviewers, proposal, days, day)))
+  }
+
   ends = wait_end(proposal, wait)
   var latest = proposal.announced.day_number()
-  for reviewer in roster.reviewers {
+  for at, reviewer in roster.reviewers {
+    invariant every day: DayNumber {
+      (latest <= day)
+        == (proposal.announced.day_number() <= day
+          and followers_had_turns(roster.reviewers[..at], proposal, days, day))
+    }
+
     if not reviewer.follows.has(proposal.app) or reviewer.exclusion(proposal) is not none {
       continue
     }
