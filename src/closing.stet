@@ -299,3 +299,70 @@ proof fn fewer_days(before: Reviewer, after: Reviewer, proposal: Proposal, day: 
   start = max(announced, (after.joined else proposal.announced).day_number())
   availability.absences_never_add_days(before.schedule, after.schedule, start, day)
 }
+
+// Whether `after` is the same reviewer, except that they may follow more apps.
+pub spec fn follows_more(before: Reviewer, after: Reviewer) -> Bool {
+  after == Reviewer { ..before, follows: after.follows }
+    and every app in before.follows { after.follows.has(app) }
+}
+
+// Following never makes a proposal close sooner, stalls it, or delays it past the wait's end. Where
+// the kind has no wait, it doesn't move the date at all.
+pub proof fn following_only_delays_within_wait(
+  before: Roster,
+  after: Roster,
+  policy: Policy,
+  proposal: Proposal,
+) {
+  require before.reviewers.size == after.reviewers.size
+  require every i, reviewer in before.reviewers { follows_more(reviewer, after.reviewers[i]) }
+
+  spec closed = closing_date(before, policy, proposal)
+  spec closes = closing_date(after, policy, proposal)
+
+  claim (closes is none) == (closed is none)
+  claim if closed is some(sooner)
+      and closes is some(later)
+      and later.day_number() != sooner.day_number() {
+    policy.follower_wait is some(wait)
+      and sooner.day_number() < later.day_number() <= proposal.announced.day_number() + wait + 1
+  }
+
+  prove every day: DayNumber {
+    teams_are_complete(before, policy, proposal, day)
+      == teams_are_complete(after, policy, proposal, day)
+  } by {
+    prove every quorum in policy.quorums {
+      headcount(after.reviewers, quorum.team, proposal, policy.available_days, day)
+        == headcount(before.reviewers, quorum.team, proposal, policy.available_days, day)
+    } by {
+      following_fills_no_place(
+        before.reviewers, after.reviewers, quorum.team, proposal, policy.available_days, day,
+      )
+    }
+  }
+
+  // Whoever followed the app before still does, so the later date would have done then too.
+  if closes is some(later) {
+    prove may_close(after, policy, proposal, later.day_number())
+    prove may_close(before, policy, proposal, later.day_number())
+  }
+}
+
+proof fn following_fills_no_place(
+  before: [Reviewer],
+  after: [Reviewer],
+  team: Name,
+  proposal: Proposal,
+  days: Days,
+  day: Int,
+) {
+  require before.size == after.size
+  require every i, reviewer in before { follows_more(reviewer, after[i]) }
+  claim headcount(after, team, proposal, days, day) == headcount(before, team, proposal, days, day)
+
+  if before.size > 0 {
+    last = before.size - 1
+    following_fills_no_place(before[..last], after[..last], team, proposal, days, day)
+  }
+}

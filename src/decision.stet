@@ -1,10 +1,11 @@
 // The library's main call, which says where a proposal stands on a given date.
 import time { Date, DayNumber }
+import ./availability { Days }
 import ./closing { Policy, closing_date, has_less_time, may_close }
 import ./followers { FollowerProgress, follower_progress }
 import ./progress { TeamProgress, team_progress }
 import ./proposals { Objection, Proposal }
-import ./reviewers { Roster }
+import ./reviewers { Reviewer, Roster }
 
 pub type Status =
   | accepted  // The closing date has come, and no objection is open.
@@ -123,4 +124,22 @@ pub proof fn less_time_never_accepts(
   claim decide(before, policy, proposal, today).status is :accepted
 
   closing.less_time_never_hastens(before, after, policy, proposal)
+}
+
+// Nothing is accepted behind a follower's back. They've had their turn, or else the whole wait has
+// gone by or the calendar has run out.
+pub proof fn followers_get_their_chance(
+  roster: Roster,
+  policy: Policy,
+  proposal: Proposal,
+  today: Date,
+  follower: Reviewer,
+  wait: Days,
+) {
+  require roster.reviewers.has(follower), follower.follows.has(proposal.app)
+  require follower.is_impartial(proposal), policy.follower_wait == wait
+  require decide(roster, policy, proposal, today).status is :accepted
+  claim follower.has_had_turn(proposal, policy.available_days, today.day_number())
+    or today.day_number() - proposal.announced.day_number() - 1 >= wait
+    or today.plus_days(1) is none
 }
