@@ -51,9 +51,15 @@ pub fn decide(roster: Roster, policy: Policy, proposal: Proposal, today: Date) -
     result.teams[i].is_accurate(roster, quorum, proposal, policy.available_days, today.day_number())
   }
 
-  // An accepted proposal has left no team short, or awaiting anyone.
+  claim result.followers == follower_progress(roster, policy, proposal, today)
+
+  // An accepted proposal has left no team short, and awaits no member and no follower.
   claim if result.status is :accepted {
     every team in result.teams { team.counted.size >= team.needs and team.awaited.size == 0 }
+  }
+
+  claim if result.status is :accepted and result.followers is some(listed) {
+    listed.awaited.size == 0
   }
 
   closes = closing_date(roster, policy, proposal)
