@@ -75,5 +75,8 @@ pub fn closing_date(roster: Roster, policy: Policy, proposal: Proposal) -> Date?
 // closing date.
 pub fn reminders_for(catalog: Catalog, name: Name, today: Date) -> List<Reminder>
     fails UnknownReviewer {
+  claim succeeds == catalog.roster.reviewers.any(each => each.name == name)
+  claim if succeeds { result == reminders.reminders_for(catalog, name, today) }
+
   reminders.reminders_for(catalog, name, today)
 }
