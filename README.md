@@ -2,8 +2,9 @@
 
 Decides when a catalog proposal has been open long enough for silence to mean consent. It counts each
 reviewer's own available days since the announcement, and returns the earliest date on which enough
-reviewers from every required team have had their turn, and who is still awaited. It's a Stet
-library, with a small command that drives it.
+reviewers from every required team have had their turn, and who is still awaited. It can also wait for
+an app's followers, and tell each reviewer what they'd miss. It's a Stet library, with a small command
+that drives it.
 
 ## The command
 
@@ -39,7 +40,48 @@ does. Someone who has yet to join is awaited or excluded like any other member.
 
 Without `--today`, it uses today's date at UTC−12, so that a day counts only once it's over everywhere.
 The file `-` is standard input. The exit code is 0 whatever the statuses are, 1 for an invalid catalog,
-2 for a wrong option or a file that can't be read, and 3 if output was lost.
+2 for a wrong option, a file that can't be read or a `--for` name that isn't a reviewer's, and 3 if
+output was lost.
+
+### Followers
+
+A reviewer may follow apps, whatever their teams. If a kind has a `follower_wait`, its proposals close
+once every team is complete, and either each of the app's followers has had their turn or the wait has
+ended. That's when so many calendar days after the announcement's day are over, or on 9999-12-31 if
+that's sooner. Authors and those with a conflict are never waited for, and following fills no place in
+a team.
+
+If the kind has a wait and anyone follows the app, the report lists them after the teams:
+
+      followers: wait ends 2027-01-19
+        had a turn: bob
+        awaited: ann (0 of 2 days, counts from 2027-01-11)
+        excluded: dee (conflict)
+
+From the wait's end, someone who hasn't had their turn is `passed over` instead of `awaited`.
+
+### One reviewer's list
+
+    tmp/objection-periods demo/catalog.json --today 2027-01-07 --for cy
+
+That prints cy's list in place of the reports, or `nothing for cy` if it's empty:
+
+    missed: 101 (listing of maps), accepted, closing date 2027-01-07
+    will miss: 103 (listing of torch), objected, closing date 2027-01-08
+    to review: 102 (removal of chess), open, closing date 2027-01-22
+
+A proposal concerns a reviewer if it requires one of their teams, even a complete one, or if they follow
+its app, even with no wait. It doesn't if they're excluded, or have responded or objected by today. Each
+one that does gets the first label that fits, or is left out if none does.
+
+| Label | Meaning |
+|-|-|
+| `missed` | The closing date has come, and they hadn't had their turn by that date. |
+| `will miss` | The closing date is still to come, and they won't have had their turn by then. |
+| `to review` | It isn't accepted. |
+
+A turn that's complete on the closing date is in time. Lines go by closing date, with those that have
+none last, and ties in the catalog's order.
 
 ## The catalog file
 
@@ -48,22 +90,24 @@ may be left out, and unknown ones are refused. Dates are written as `2027-01-07`
 
 | List | Fields of each entry |
 |-|-|
-| `reviewers` | `name`, `teams`, `free_days` (`mon` to `sun`), [`absences`: each `from` and `to`, both included], [`conflicts`: names of apps or people], [`joined`] |
-| `kinds` | `name`, `available_days`, `quorums`: each a `team` and how many of it the kind `needs` |
+| `reviewers` | `name`, `teams`, `free_days` (`mon` to `sun`), [`absences`: each `from` and `to`, both included], [`conflicts`: names of apps or people], [`joined`], [`follows`: names of apps] |
+| `kinds` | `name`, `available_days`, `quorums`: each a `team` and how many of it the kind `needs`, [`follower_wait`: at least 1, or `null` for no wait] |
 | `proposals` | `id`, `kind`, `app`, `authors`, `announced`, [`responses`: each `by` and `on`], [`objections`: each `by`, `on` and perhaps the date it was `withdrawn`] |
 | [`outsiders`] | Just a name, of someone who isn't a reviewer |
 | [`apps`] | Just a name, of an app |
 
 For indefinite leave, end the absence on `9999-12-31`.
 
-A misspelled name would rule nobody out, so the catalog is refused unless:
+A misspelled name would rule nobody out, or lose a follower, so the catalog is refused unless:
 
 - Every author is a reviewer or an outsider. Someone who's listed as both is the reviewer.
 - Every proposal's app is in `apps`, if that's given, even empty. If it's left out, the apps are those
-  that the proposals name, so give it to keep a conflict with an app that has no proposal.
+  that the proposals name, so give it if anyone follows or has a conflict with an app that has no
+  proposal.
 - Every conflict names a reviewer, an outsider or one of the apps.
+- Everything that a reviewer follows is one of the apps.
 
-Repeats in `outsiders` and `apps` are harmless. Anyone may respond or object, listed or not.
+Repeats in `outsiders`, `apps` and `follows` are harmless. Anyone may respond or object, listed or not.
 
 It's also refused if a kind names a team twice, even if no proposal uses that kind.
 
@@ -75,7 +119,8 @@ what that gives you.
 
 Call `decide(roster, policy, proposal, today)`, as [demo/library.stet](demo/library.stet) does. It
 reads no files and no clock. `closing_date` gives just the date, and `Catalog.from_json` reads the
-file above.
+file above. A decision's `followers` has that part of the report, and
+`reminders_for(catalog, name, today)` gives one reviewer's list.
 
 ## Limits
 
@@ -86,6 +131,8 @@ file above.
   `Catalog.from_json` do that.
 - Changes to a reviewer's teams or free days have no history. They apply to days that have passed too,
   so adding a team or a free day can get an old proposal accepted at once.
+- Nor has following. A new follower can reopen an accepted proposal whose wait hasn't ended, and their
+  list says that they missed those that closed before their turn.
 
 ## What's proved
 
@@ -95,35 +142,49 @@ These hold for every roster, policy, proposal and date that the library is given
   available days. Only days after both the announcement and their joining are counted.
 - Authors and reviewers with a conflict never count, and no name is on a roster twice. They're known
   only by name, so a misspelling that gets past the lists, as above, rules nobody out.
-- The closing date is the earliest on which enough reviewers from every required team count. There's
-  none only if no date up to 9999-12-31 will do.
+- The closing date is the earliest on which enough reviewers from every required team count and, if
+  the kind has a wait, either every follower who isn't excluded has had their turn or the wait has
+  ended. There's none only if no date up to 9999-12-31 will do.
 - A proposal is accepted exactly when that date has come and every objection has been withdrawn.
 - Nothing closes before it's announced, or before someone other than its authors has responded or
   had an available day.
 - Adding absences, giving someone a joining date or making it later never makes a proposal close
   sooner, lets one close that couldn't, or gets one accepted that wasn't. The two rosters that are
   compared list the same people in the same order.
+- If the kind has a wait, nothing is accepted before each follower who isn't excluded has had their
+  turn, unless the wait has ended.
+- Following more apps never makes a proposal close sooner, stalls it, lets one close that couldn't, or
+  delays it past the wait's end. With no wait, it doesn't move the date. The rosters are compared in
+  the same way.
 - A proposal is `objected` exactly when an objection is open, and exactly the open ones are listed.
   With none open, it's `stalled` if there's no closing date, and `open` if that's still to come.
 - If nothing changes but the date, an `open` proposal is accepted from its closing date on and no
   sooner, and an `accepted` or `stalled` one stays so.
 - Each team lists exactly the members who count, each once, and exactly those who are excluded, with
   the reason. If too few count, it awaits exactly the other members, and otherwise nobody.
+- Followers are listed exactly when the kind has a wait and the app has one. The wait's end is right,
+  and each follower is in the one group that fits them, in the roster's order. An accepted proposal
+  awaits none of them.
 - An awaited reviewer's days are the available days that they've had, which are fewer than they need.
   Their date is the first on which they'll count, and there's none only if no date will do.
+- A reviewer's list has exactly the proposals, labels and order that are described above, with each
+  decision's own status and closing date. So if a proposal concerns them and closes before their turn,
+  it's there as missed or as one that they will miss. It's refused only for a name that isn't on the
+  roster.
 - `decide` always ends, and never panics. A roster is refused only for a name that's on it twice.
 
 These hold for the command, unless it panics or runs out of memory:
 
 - Once the JSON has been decoded, the catalog has every reviewer and proposal unchanged, and each
   proposal has its own kind's policy. It's refused then exactly when a reviewer, kind or proposal is
-  listed twice, a kind names a team twice, or a conflict or a proposal's kind, app or author is
-  unknown.
-- Only a catalog that has passed those checks is reported on.
+  listed twice, a kind names a team twice, or a conflict, a followed app or a proposal's kind, app or
+  author is unknown.
+- Only a catalog that has passed those checks gets a report or a list.
 - A report has the decision's status and closing date, a line for each open objection, each team, and
-  each counted, awaited and excluded member, and nothing else.
-- Given a catalog and a date, it prints each proposal's report once, in the file's order, unless the
-  output is lost.
+  each counted, awaited and excluded member, then any wait's end and followers that the decision
+  lists, and nothing else.
+- Given a catalog and a date to report on, it prints each proposal's report once, in the file's order,
+  unless the output is lost.
 
 ## What's only tested
 
@@ -132,10 +193,13 @@ These hold for the command, unless it panics or runs out of memory:
   form, and every dash, quotation mark and invisible character.
 - Decoding the JSON, including the refusal of unknown fields.
 - How a name or a date is written in the report, since its proof uses the same code for that.
+- How a reviewer's list is worded and printed, and that `--for` chooses it, for the name that's given.
 - That the command uses the file and the date that it's given, or else today's date at UTC−12, and its
   error messages and exit codes.
 - Size: 2,000 reviewers with 100 absences each, and 1,000 proposals, take about 3 seconds and 40 MB.
   A script checks that catalog's statuses and dates. The time and memory were measured by hand.
+  The script also checks it with everyone following the app, when the reports are six times as long
+  and take four times the time. Either way, a reviewer's list took about a tenth as long as the reports.
 - That long lists of names aren't slow to check. A script tries 200,000 outsiders, as many apps, and a
   conflict with each.
 - That a very long period, such as 999,999 days for a kind that has to wait for responses, isn't slow.

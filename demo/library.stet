@@ -1,6 +1,7 @@
 // Calls the library directly, with no file.
 import objection_periods {
-  Absence, Name, Policy, Proposal, Quorum, Reviewer, Roster, Schedule, decide,
+  Absence, Catalog, Docket, Name, Policy, Proposal, Quorum, Reviewer, Roster, Schedule, decide,
+  reminders_for,
 }
 import time { Date }
 
@@ -18,4 +19,37 @@ test "a weekend reviewer who misses a weekend gets the next one" {
   expect decided.status == :open
   expect decided.closes == date("2027-01-18")
   expect decided.teams[0].awaited[0].name == name("bob")
+}
+
+test "a follower whose weekend comes after the wait's end is warned" {
+  roster = Roster([
+    Reviewer {
+      name: name("ann"),
+      teams: [],
+      schedule: Schedule { free_days: [:sat] },
+      follows: [name("maps")],
+    },
+    Reviewer {
+      name: name("bob"),
+      teams: [name("security")],
+      schedule: Schedule { free_days: [:tue] },
+    },
+  ])
+
+  policy = Policy {
+    available_days: 1,
+    quorums: [Quorum { team: name("security"), needs: 1 }],
+    follower_wait: 3,
+  }
+
+  proposal = Proposal { app: name("maps"), authors: [name("zed")], announced: date("2027-01-04") }
+  today = date("2027-01-07")
+
+  followers = decide(roster, policy, proposal, today).followers else panic("ann follows maps")
+  expect followers.wait_ends == date("2027-01-08")
+  expect followers.awaited[0].name == name("ann")
+
+  docket = Docket { id: name("1"), kind: name("listing"), policy, proposal }
+  listed = reminders_for(Catalog { roster, dockets: [docket] }, name("ann"), today)
+  expect listed[0].label == :will_miss
 }
