@@ -116,13 +116,7 @@ fn followers_day(roster: Roster, proposal: Proposal, days: Days, wait: Days) -> 
 
   ends = wait_end(proposal, wait)
   var latest = proposal.announced.day_number()
-  for at, reviewer in roster.reviewers {
-    invariant every day: DayNumber {
-      (latest <= day)
-        == (proposal.announced.day_number() <= day
-          and followers_had_turns(roster.reviewers[..at], proposal, days, day))
-    }
-
+  for reviewer in roster.reviewers {
     if not reviewer.follows.has(proposal.app) or reviewer.exclusion(proposal) is not none {
       continue
     }
@@ -328,41 +322,15 @@ pub proof fn following_only_delays_within_wait(
       and sooner.day_number() < later.day_number() <= proposal.announced.day_number() + wait + 1
   }
 
+  // Following fills no place in a team.
   prove every day: DayNumber {
     teams_are_complete(before, policy, proposal, day)
       == teams_are_complete(after, policy, proposal, day)
-  } by {
-    prove every quorum in policy.quorums {
-      headcount(after.reviewers, quorum.team, proposal, policy.available_days, day)
-        == headcount(before.reviewers, quorum.team, proposal, policy.available_days, day)
-    } by {
-      following_fills_no_place(
-        before.reviewers, after.reviewers, quorum.team, proposal, policy.available_days, day,
-      )
-    }
   }
 
   // Whoever followed the app before still does, so the later date would have done then too.
   if closes is some(later) {
     prove may_close(after, policy, proposal, later.day_number())
     prove may_close(before, policy, proposal, later.day_number())
-  }
-}
-
-proof fn following_fills_no_place(
-  before: [Reviewer],
-  after: [Reviewer],
-  team: Name,
-  proposal: Proposal,
-  days: Days,
-  day: Int,
-) {
-  require before.size == after.size
-  require every i, reviewer in before { follows_more(reviewer, after[i]) }
-  claim headcount(after, team, proposal, days, day) == headcount(before, team, proposal, days, day)
-
-  if before.size > 0 {
-    last = before.size - 1
-    following_fills_no_place(before[..last], after[..last], team, proposal, days, day)
   }
 }

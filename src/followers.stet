@@ -94,6 +94,7 @@ pub fn follower_progress(
       awaited[i].is_accurate(each, proposal, days, today.day_number())
     }
 
+    // An excluded follower is listed whether or not they've had a turn.
     invariant excluded.map(each => each.name)
       == roster.reviewers[..at].filter(each => is_ruled_out(each, proposal)).map(each => each.name)
 

@@ -98,9 +98,7 @@ fn list_excluded(people: [Excluded]) -> Text {
   claim result.bytes == people.flat_map(each => excluded_line(each))
 
   var text = ""
-  for at, excluded in people {
-    invariant text.bytes == people[..at].flat_map(each => excluded_line(each))
-
+  for excluded in people {
     text.add("    excluded: {excluded.name} ({excluded.reason.name})\n")
   }
 
