@@ -1,7 +1,11 @@
 # Notes
 
 ## Open questions for the owner
-There are none.
+1. **What should `"all"` need from a team in which nobody can count?** That's a team whose members are
+   all authors or have conflicts, or one with no members, as when its name is misspelled. Today it
+   stalls the proposal, with `0 counted, 1 needed (all)`. Needing nobody would break rule 6 if that's
+   the kind's only team. Beside another team it could be skipped instead, but it stalls there too,
+   since `"all"` would otherwise ask less than `1` does, and a misspelled team would be bypassed.
 
 ## Rules that must always hold
 1. I count only after I've responded, or have had the full number of my own available days.
@@ -20,6 +24,9 @@ There are none.
     before I've had my turn or the wait has ended.
 12. Following never makes a proposal close sooner, stalls it, or delays it past the wait's end.
 13. If a proposal concerns me and closes before my turn, my list says so.
+14. If a kind needs all of my team and I can count toward the proposal, it isn't accepted before I've
+    had my turn.
+15. A quorum that's given as a number needs exactly that number.
 
 ## Other rules
 - Names are the same if they differ only in case, spacing, invisible characters or how an accent was
@@ -46,12 +53,15 @@ There are none.
   reviewer's response, it can bring the date forward.
 - A withdrawal that's dated after today takes effect on its date. An objection that's dated after
   today blocks at once.
-- A team with too few members who may count, or with none, stalls the proposal. What it needs is
-  never lowered to fit.
+- A team with too few members who may count, or with none, stalls the proposal. A number that it
+  needs is never lowered to fit.
+- `"all"` includes a member who has yet to join, has no free days or is on indefinite leave. The last
+  two stall the proposal until they respond.
 - The whole catalog is refused if a reviewer, kind or proposal is listed twice, a proposal's kind is
   unknown, or a response or an objection is dated before the announcement.
 - A `joined` or an `apps` that's `null` is taken as left out.
-- A policy that's built in code may name a team twice, and then needs the larger number.
+- A policy that's built in code may name a team twice, and then needs the larger number, where the
+  whole team stands for its number for that proposal.
 - A follower who was passed over is shown as having had a turn once they've had it, even if that's
   after the closing date. Their own list says `missed` until they respond or object.
 - A newcomer's list says `missed` for a proposal that concerns them and closed before they joined.
