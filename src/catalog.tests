@@ -1,4 +1,4 @@
-import ./helpers { away, january, name, policy, proposal_by }
+import ./helpers { away, january, name, policy, proposal_by, whole_team }
 import ./proposals { Objection, Response }
 
 const bob = `{"name": "Bob", "teams": ["legal"], "free_days": ["sat"], "conflicts": ["chess"],`
@@ -190,6 +190,31 @@ test "a proposal needs an author, and a kind has to give someone a chance" {
   expect refusal(": 3", ": 0") == `"kinds[0].available_days": must be at least 1`
   expect refusal(": 1", ": 0") == `"kinds[0].quorums[0].needs": must be at least 1`
   expect refusal(`{"team": "legal", "needs": 1}`, "") == `"kinds[0].quorums": must require a team`
+}
+
+test "a quorum may need all of a team, and a policy is written as it's read" {
+  quorums = `{"team":"legal","needs":"all"},{"team":"design","needs":2}`
+  catalog = Catalog.from_json(valid().replace(`{"team": "legal", "needs": 1}`, quorums))
+  expect catalog.dockets[0].policy == policy(3, [("legal", whole_team), ("design", 2)])
+  expect json.encode(catalog.dockets[0].policy) == "\{\"available_days\":3,\"quorums\":[{quorums}]}"
+}
+
+test "a quorum that needs any other text is refused, with the one that's allowed" {
+  text = each("ALL", "All", " all", "all ", "ａｌｌ", "most", "3", "")
+  expect refusal(": 1", ": \"{text}\"")
+    == `"kinds[0].quorums[0].needs": must be a whole number or "all"`
+}
+
+test "a quorum has to say what it needs, once, and nothing else" {
+  place = `"kinds[0].quorums[0].needs"`
+  expect refusal(`, "needs": 1`, "") == "{place}: is needed"
+  expect refusal(": 1", ": null") == "{place}: is null"
+  expect refusal(": 1", ": -1") == "{place}: must be at least 1"
+  expect refusal(": 1", ": 1.5") == "{place}: must be a whole number"
+  expect refusal(": 1", ": {each("true", `["all"]`, `{}`)}").starts_with("{place}: ")
+  expect refusal(": 1", `: "all", "needs": 1`) == "{place}: appears twice"
+  expect refusal(": 1", `: 1, "need": "all"`)
+    == `"kinds[0].quorums[0]": line 1: need isn't allowed here. Did you mean needs?`
 }
 
 test "a wait for followers is a whole number of days, and null is no wait" {

@@ -7,7 +7,36 @@ import ./proposals { Proposal }
 import ./reviewers { Reviewer, Roster }
 
 pub type Headcount = Int where it >= 1
-pub data Quorum { team: Name, needs: Headcount }
+
+pub data Quorum {
+  team: Name,
+  needs: Headcount?,  // none if it asks for the whole team, and not for a fixed number
+}
+
+// Asks for every member of the team who can count toward the proposal.
+pub fn Quorum.all_of(team: Name) -> Quorum { Quorum { team, needs: none } }
+
+// A file has to say "all", so that a `needs` that's null or left out isn't taken for it.
+data QuorumEntry { team: Name, needs: NeedsEntry }
+type NeedsEntry = number(Headcount) | word(All)
+type All = Text where it == "all", "must be a whole number or \"all\""
+
+pub QuorumEntry is Json
+pub NeedsEntry is Json { tag = :untagged }
+
+pub Quorum is StandIn {
+  fn stand_in(self) -> QuorumEntry {
+    needs: NeedsEntry = if @needs is some(number) { :number(number) } else { :word("all") }
+    QuorumEntry { team: @team, needs }
+  }
+
+  fn from_stand_in(take entry: QuorumEntry) -> Quorum? {
+    match entry.needs {
+      :number(needs) => Quorum { team: entry.team, needs }
+      :word(_) => Quorum.all_of(entry.team)
+    }
+  }
+}
 
 // With no team to wait for, a proposal would be accepted before anyone had seen it.
 pub type Quorums = List<Quorum> where it.size > 0, "must require a team"
@@ -43,6 +72,16 @@ pub spec fn headcount(
   reviewers.count(reviewer => counts(reviewer, team, proposal, days, day))
 }
 
+// The number of the team's members who can count toward the proposal.
+spec fn team_size(reviewers: [Reviewer], team: Name, proposal: Proposal) -> Int {
+  reviewers.count(reviewer => reviewer.teams.has(team) and reviewer.is_impartial(proposal))
+}
+
+pub spec fn needed(roster: Roster, quorum: Quorum, proposal: Proposal) -> Int {
+  if quorum.needs is some(number) { return number }
+  max(team_size(roster.reviewers, quorum.team, proposal), 1)
+}
+
 // Whether enough reviewers from every required team have had their turn by `day`.
 pub spec fn teams_are_complete(
   roster: Roster,
@@ -51,7 +90,8 @@ pub spec fn teams_are_complete(
   day: Int,
 ) -> Bool {
   every quorum in policy.quorums {
-    headcount(roster.reviewers, quorum.team, proposal, policy.available_days, day) >= quorum.needs
+    headcount(roster.reviewers, quorum.team, proposal, policy.available_days, day)
+      >= needed(roster, quorum, proposal)
   }
 }
 
@@ -139,7 +179,8 @@ fn teams_day(roster: Roster, policy: Policy, proposal: Proposal) -> DayNumber? {
     invariant every day: DayNumber {
       (latest <= day)
         == (proposal.announced.day_number() <= day and every met in policy.quorums[..at] {
-          headcount(roster.reviewers, met.team, proposal, policy.available_days, day) >= met.needs
+          headcount(roster.reviewers, met.team, proposal, policy.available_days, day)
+            >= needed(roster, met, proposal)
         })
     }
 
@@ -158,10 +199,24 @@ fn teams_day(roster: Roster, policy: Policy, proposal: Proposal) -> DayNumber? {
 fn quorum_day(roster: Roster, quorum: Quorum, proposal: Proposal, days: Days) -> DayNumber? {
   claim every day: DayNumber {
     (result is some(first) and first <= day)
-      == (headcount(roster.reviewers, quorum.team, proposal, days, day) >= quorum.needs)
+      == (headcount(roster.reviewers, quorum.team, proposal, days, day)
+        >= needed(roster, quorum, proposal))
   }
 
-  nth_earliest(turn_days(roster.reviewers, quorum.team, proposal, days), quorum.needs)
+  needs = number_needed(roster, quorum, proposal)
+  nth_earliest(turn_days(roster.reviewers, quorum.team, proposal, days), needs)
+}
+
+// Returns how many of the team this proposal needs.
+pub fn number_needed(roster: Roster, quorum: Quorum, proposal: Proposal) -> Headcount {
+  claim result == needed(roster, quorum, proposal)
+
+  if quorum.needs is some(number) { return number }
+  members =
+    roster.reviewers.count(each => each.teams.has(quorum.team) and each.exclusion(proposal) is none)
+
+  // A team in which nobody can count stalls the proposal, which could otherwise be accepted unseen.
+  max(members, 1)
 }
 
 // Returns the day from which each member of the team counts, leaving out those who never will.
@@ -252,7 +307,7 @@ pub proof fn less_time_never_hastens(
   if closing_date(after, policy, proposal) is some(later) {
     prove every quorum in policy.quorums {
       headcount(before.reviewers, quorum.team, proposal, policy.available_days, later.day_number())
-        >= quorum.needs
+        >= needed(before, quorum, proposal)
     } by {
       fewer_count(
         before.reviewers,

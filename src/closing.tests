@@ -1,5 +1,5 @@
 import ./helpers {
-  away, date, follower, january, name, policy, policy_with_wait, proposal_by, reviewer,
+  away, date, follower, january, name, policy, policy_with_wait, proposal_by, reviewer, whole_team,
 }
 import ./proposals { Response }
 
@@ -13,7 +13,7 @@ fn volunteers() -> Roster {
   ])
 }
 
-fn closes(needs: [(Str, Headcount)], proposal: Proposal) -> Date? {
+fn closes(needs: [(Str, Headcount?)], proposal: Proposal) -> Date? {
   closing_date(volunteers(), policy(3, needs), proposal)
 }
 
@@ -82,6 +82,34 @@ test "an absence delays the date only if it takes a free day before the turn is 
 test "a team doesn't stop waiting for members who are all away" {
   roster = Roster([reviewer("bob", ["legal"]), reviewer("cy", ["legal"], [away(1, 31)])])
   expect closing_date(roster, policy(3, [("legal", 2)]), proposal_by("zed")) == january(35)
+}
+
+test "a whole team waits for its slowest member who can count" {
+  expect closes([("security", whole_team)], proposal_by(each("zed", "ann"))) == january(21)
+  expect closes([("security", whole_team)], proposal_by("cy")) == january(9)
+  expect closes([("security", whole_team), ("legal", 1)], proposal_by("cy")) == january(14)
+  expect closes([("security", whole_team), ("security", 3)], proposal_by("cy")) is none
+}
+
+test "a whole team in which nobody can count stalls the proposal, even beside another team" {
+  // Dee is all of legal, and nobody is in the misspelled team.
+  team = each("legal", "securty")
+  expect closes([(team, whole_team)], proposal_by("dee")) is none
+  expect closes([(team, whole_team), ("security", 1)], proposal_by("dee")) is none
+}
+
+test "a whole team includes a member who has yet to join, or who counts only by responding" {
+  needs = policy(3, [("legal", whole_team)])
+  bob = reviewer("bob", ["legal"])
+  var cy = Reviewer { ..reviewer("cy", ["legal"]), joined: january(18) }
+  expect closing_date(Roster([bob, cy]), needs, proposal_by("zed")) == january(22)
+
+  cy.schedule.free_days = []
+  expect closing_date(Roster([bob, cy]), needs, proposal_by("zed")) is none
+
+  responses = [Response { by: name("cy"), on: january(25) }]
+  expect closing_date(Roster([bob, cy]), needs, Proposal { ..proposal_by("zed"), responses })
+    == january(25)
 }
 
 // Bob completes the only team on January 8.

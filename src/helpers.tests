@@ -40,7 +40,9 @@ pub fn policy_with_wait(follower_wait: Days?) -> Policy {
   Policy { ..policy(3, [("legal", 1)]), follower_wait }
 }
 
-pub fn policy(available_days: Days, teams: [(Str, Headcount)]) -> Policy {
+pub const whole_team: Headcount? = none
+
+pub fn policy(available_days: Days, teams: [(Str, Headcount?)]) -> Policy {
   Policy {
     available_days,
     quorums: teams.map(((team, needs)) => Quorum { team: name(team), needs }),

@@ -6,7 +6,7 @@ import ./catalog { Catalog, Docket }
 import ./closing { Policy, Quorum }
 import ./decision { Status, decide }
 import ./followers { FollowerProgress }
-import ./helpers { away, january, name }
+import ./helpers { away, january, name, whole_team }
 import ./names { Name }
 import ./progress { Awaited, Excluded }
 import ./proposals { Objection, Proposal, Response }
@@ -58,7 +58,12 @@ fn World.excluded_among(self, reviewers: [Reviewer]) -> List<Excluded> {
 }
 
 fn World.is_short(self, quorum: Quorum, today: Date) -> Bool {
-  @members(quorum.team).count(reviewer => @has_had_turn(reviewer, today)) < quorum.needs
+  members = @members(quorum.team)
+  if quorum.needs is some(number) {
+    return members.count(reviewer => @has_had_turn(reviewer, today)) < number
+  }
+
+  members.is_empty() or members.any(reviewer => not @has_had_turn(reviewer, today))
 }
 
 fn World.followers(self) -> List<Reviewer> {
@@ -152,7 +157,7 @@ fn any_world(edit rng: Rng) -> World {
 
   quorums = List.filled_by(1 + rng.below(2), _ => Quorum {
     team: any_of(edit rng, teams),
-    needs: 1 + rng.below(2),
+    needs: if rng.below(4) == 0 { whole_team } else { 1 + rng.below(2) },
   })
 
   start = 1 + rng.below(14)
@@ -190,6 +195,9 @@ test "a decision agrees with the model" (seed: u64) {
   expect decided.open_objections == world.open_objections(today)
   expect decided.followers == world.follower_progress(today)
   for i, quorum in world.policy.quorums {
+    expect decided.teams[i].needs == (quorum.needs else max(world.members(quorum.team).size, 1))
+    expect decided.teams[i].needs_all == (quorum.needs == whole_team)
+
     counted = world.members(quorum.team).filter(member => world.has_had_turn(member, today))
     expect decided.teams[i].counted == counted.map(each => each.name)
     expect decided.teams[i].excluded == world.excluded(quorum.team)
@@ -256,6 +264,18 @@ test "the generated worlds reach every label" {
   labels =
     worlds.flat_map(world => world.reviewers.filter_map(each => world.label(each, january(20))))
   for label in Label.all { expect labels.count(each => each == label) >= 10 }
+}
+
+test "the generated worlds ask for whole teams of nobody, of one and of several" {
+  var rng = random.new(1)
+  worlds = List.filled_by(200, _ => any_world(edit rng))
+  sizes = worlds.flat_map(world => {
+    world.policy.quorums
+      .filter(each => each.needs == whole_team)
+      .map(each => world.members(each.team).size)
+  })
+
+  for size in 0..=3 { expect sizes.count(each => each == size) >= 3 }
 }
 
 test "the generated worlds mix open and withdrawn objections" {

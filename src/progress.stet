@@ -1,7 +1,7 @@
 // How far one required team has got, and who it's still waiting for.
 import time { Date, DayNumber }
 import ./availability { Days }
-import ./closing { Headcount, Quorum, counts, headcount }
+import ./closing { Headcount, Quorum, counts, headcount, needed, number_needed }
 import ./names { Name }
 import ./proposals { Proposal }
 import ./reviewers { Exclusion, Reviewer, Roster }
@@ -14,7 +14,8 @@ pub data Excluded { name: Name, reason: Exclusion }
 // The lists are in the roster's order.
 pub data TeamProgress {
   team: Name,
-  needs: Headcount,
+  needs: Headcount,         // for this proposal
+  needs_all: Bool = false,  // whether the whole team was asked for
   counted: List<Name>,
   awaited: List<Awaited>,  // everyone who could fill a place that's still empty
   excluded: List<Excluded>,
@@ -68,11 +69,12 @@ pub spec fn TeamProgress.is_accurate(
   pending = roster.reviewers.filter(each => is_pending(each, quorum.team, proposal, days, day))
   ruled_out = roster.reviewers.filter(each => is_ruled_out(each, quorum.team, proposal))
   @team == quorum.team
-    and @needs == quorum.needs
+    and @needs == needed(roster, quorum, proposal)
+    and @needs_all == (quorum.needs is none)
     and @counted == counted.map(each => each.name)
     and @excluded.map(each => each.name) == ruled_out.map(each => each.name)
     and @excluded.all(each => (each.reason is :author) == proposal.authors.has(each.name))
-    and if counted.size >= quorum.needs {
+    and if counted.size >= @needs {
       @awaited.size == 0
     } else {
       @awaited.map(each => each.name) == pending.map(each => each.name)
@@ -147,8 +149,10 @@ pub fn team_progress(
     }
   }
 
-  if counted.size >= quorum.needs { awaited.clear() }
-  TeamProgress { team: quorum.team, needs: quorum.needs, counted, awaited, excluded }
+  needs = number_needed(roster, quorum, proposal)
+  needs_all = quorum.needs is none
+  if counted.size >= needs { awaited.clear() }
+  TeamProgress { team: quorum.team, needs, needs_all, counted, awaited, excluded }
 }
 
 // Whatever the rule for counting is, a team's count is of different people, and none is an author.
@@ -198,7 +202,7 @@ pub proof fn nobody_is_overlooked(
 
   spec team = team_progress(roster, quorum, proposal, days, today)
 
-  claim team.counted.size >= quorum.needs
+  claim team.counted.size >= needed(roster, quorum, proposal)
     or team.counted.has(member.name)
     or team.awaited.map(each => each.name).has(member.name)
     or team.excluded.map(each => each.name).has(member.name)

@@ -1,8 +1,8 @@
-import ./helpers { away, january, name, proposal_by, reviewer }
+import ./helpers { away, january, name, proposal_by, reviewer, whole_team }
 import ./availability { Schedule }
 import ./proposals { Response }
 
-fn security_on(day: Int, needs: Headcount) -> TeamProgress {
+fn security_on(day: Int, needs: Headcount?) -> TeamProgress {
   roster = Roster([
     reviewer("ann", ["security"]),
     reviewer("bob", ["security"]),
@@ -35,6 +35,11 @@ test "a team that's short awaits every member who could still count" {
       Excluded { name: name("eve"), reason: :conflict },
     ],
   }
+}
+
+test "a whole team needs every member who isn't excluded, and says that all were asked for" {
+  expect security_on(8, needs: whole_team)
+    == TeamProgress { ..security_on(8, needs: 2), needs: 3, needs_all: true }
 }
 
 test "a reviewer is still awaited during their last available day" {
