@@ -43,7 +43,9 @@ pub fn describe(docket: Docket, decided: Decision) -> Text {
 fn describe_team(team: TeamProgress, days: Days) -> Text {
   claim result.bytes == team_lines(team, days)
 
-  var text = "  {team.team}: {team.counted.size} counted, {team.needs} needed\n"
+  var text = "  {team.team}: {team.counted.size} counted, {team.needs} needed"
+  text.add(if team.needs_all { " (all)\n" } else { "\n" })
+
   spec heading = text.bytes
   for at, name in team.counted {
     invariant text.bytes == heading + team.counted[..at].flat_map(each => counted_line(each))
@@ -154,7 +156,8 @@ spec fn objection_line(objection: Objection) -> [u8] {
 }
 
 spec fn team_lines(team: TeamProgress, days: Days) -> [u8] {
-  "  {team.team}: {team.counted.size} counted, {team.needs} needed\n".bytes
+  "  {team.team}: {team.counted.size} counted, {team.needs} needed".bytes
+    + (if team.needs_all { " (all)\n".bytes } else { "\n".bytes })
     + team.counted.flat_map(each => counted_line(each))
     + team.awaited.flat_map(each => awaited_line(each, days))
     + team.excluded.flat_map(each => excluded_line(each))

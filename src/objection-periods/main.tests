@@ -489,3 +489,155 @@ test "a list goes by closing date, and ends with the proposals that have none" w
       """)
   })
 }
+
+// A catalog in which core is Ann, who's free at weekends, Bob, every day, and Cy, on Wednesdays.
+// Dee, of design, is free on Fridays. A removal of maps was announced on Monday, January 4, and
+// needs two days from all of core. Each field is a piece of the JSON.
+data Removal {
+  needs: Str = `"all"`,
+  more_quorums: Str = "",
+  wait: Str = "null",
+  more_of_cy: Str = "",
+  dees_teams: Str = `["design"]`,
+  more_of_dee: Str = "",
+  author: Str = "zed",
+  responses: Str = "[]",
+}
+
+fn Removal.json(self) -> Text {
+  """
+    \{"reviewers": [
+      \{"name": "ann", "teams": ["core"], "free_days": ["sat", "sun"]},
+      \{"name": "bob", "teams": ["core"], "free_days": {every_day}},
+      \{"name": "cy", "teams": ["core"], "free_days": ["wed"]{@more_of_cy}},
+      \{"name": "dee", "teams": {@dees_teams}, "free_days": ["fri"]{@more_of_dee}}],
+     "kinds": [
+      \{"name": "removal", "available_days": 2, "follower_wait": {@wait},
+       "quorums": [\{"team": "core", "needs": {@needs}}{@more_quorums}]}],
+     "proposals": [
+      \{"id": "1", "kind": "removal", "app": "maps", "authors": ["{@author}"],
+       "announced": "2027-01-04", "responses": {@responses}}],
+     "outsiders": ["zed"]}
+    """
+}
+
+fn Removal.run(self, today: Str = "2027-01-07") -> CommandResult {
+  run_command("- --today {today}", input: @json())
+}
+
+fn Removal.list_for(self, name: Str) -> CommandResult {
+  run_command("- --for {name} --today 2027-01-07", input: @json())
+}
+
+// The first three lines of the report on that catalog.
+fn removal_heading(status: Str, closes: Str, core: Str) -> Text {
+  "1 (removal of maps): {status}\n  earliest closing date: {closes}\n  core: {core}\n"
+}
+
+test "a kind that needs all of a team is open until the last member's turn" with scenarios {
+  with_tool(() => {
+    expect Removal {}.run() == prints("""
+      1 (removal of maps): open
+        earliest closing date: 2027-01-14
+        core: 1 counted, 3 needed (all)
+          counted: bob
+          awaited: ann (0 of 2 days, counts from 2027-01-11)
+          awaited: cy (1 of 2 days, counts from 2027-01-14)
+      """)
+    expect Removal {}.run("2027-01-13").stdout
+      .starts_with(removal_heading("open", "2027-01-14", "2 counted, 3 needed (all)"))
+    expect Removal {}.run("2027-01-14").stdout
+      .starts_with(removal_heading("accepted", "2027-01-14", "3 counted, 3 needed (all)"))
+  })
+}
+
+test "responses bring a whole team's date forward" with scenarios {
+  with_tool(() => {
+    expect Removal { responses: `[{"by": "cy", "on": "2027-01-05"}]` }.run().stdout
+      .starts_with(removal_heading("open", "2027-01-11", "2 counted, 3 needed (all)"))
+
+    responses = `[{"by": "cy", "on": "2027-01-05"}, {"by": "ann", "on": "2027-01-05"}]`
+    expect Removal { responses }.run().stdout
+      .starts_with(removal_heading("accepted", "2027-01-07", "3 counted, 3 needed (all)"))
+  })
+}
+
+test "an excluded member isn't needed for a whole team, but a number isn't lowered" with scenarios {
+  with_tool(() => {
+    for (example, reason) in [
+      (Removal { author: "cy" }, "author"),
+      (Removal { more_of_cy: `, "conflicts": ["maps"]` }, "conflict"),
+    ] {
+      expect example.run() == prints("""
+        1 (removal of maps): open
+          earliest closing date: 2027-01-11
+          core: 1 counted, 2 needed (all)
+            counted: bob
+            awaited: ann (0 of 2 days, counts from 2027-01-11)
+            excluded: cy ({reason})
+        """)
+      expect Removal { ..example, needs: "3" }.run() == prints("""
+        1 (removal of maps): stalled
+          no closing date: too few reviewers will get a turn
+          core: 1 counted, 3 needed
+            counted: bob
+            awaited: ann (0 of 2 days, counts from 2027-01-11)
+            excluded: cy ({reason})
+        """)
+    }
+  })
+}
+
+test "a member who lists a team twice is needed once" with scenarios {
+  with_tool(() => {
+    expect Removal { dees_teams: `["design", "core", " CORE "]` }.run().stdout
+      .starts_with(removal_heading("open", "2027-01-16", "1 counted, 4 needed (all)"))
+  })
+}
+
+test "a kind may need all of one team and a number from another" with scenarios {
+  with_tool(() => {
+    printed = Removal { more_quorums: `, {"team": "design", "needs": 1}` }.run().stdout
+    expect printed.starts_with(removal_heading("open", "2027-01-16", "1 counted, 3 needed (all)"))
+    expect printed.contains("\n  design: 0 counted, 1 needed\n")
+  })
+}
+
+test "a whole team in which nobody can count is reported as one short" with scenarios {
+  with_tool(() => {
+    example = Removal { author: "dee", more_quorums: `, {"team": "design", "needs": "all"}` }
+    expect example.run("2027-01-14") == prints("""
+      1 (removal of maps): stalled
+        no closing date: too few reviewers will get a turn
+        core: 3 counted, 3 needed (all)
+          counted: ann
+          counted: bob
+          counted: cy
+        design: 0 counted, 1 needed (all)
+          excluded: dee (author)
+      """)
+  })
+}
+
+test "a reviewer's list goes by the date that a whole team gives" with scenarios {
+  with_tool(() => {
+    expect Removal {}.list_for("cy")
+      == prints("to review: 1 (removal of maps), open, closing date 2027-01-14")
+    expect Removal { wait: "10", more_of_dee: `, "follows": ["maps"]` }.list_for("dee")
+      == prints("will miss: 1 (removal of maps), open, closing date 2027-01-15")
+  })
+}
+
+test "a kind needs a number or all of a team, and not both" with scenarios {
+  with_tool(() => {
+    place = `"kinds[0].quorums[0].needs"`
+    for needs in [`"ALL"`, `"most"`, `"3"`] {
+      expect Removal { needs }.run() == refused("{place}: must be a whole number or \"all\"")
+    }
+
+    expect Removal { needs: "0" }.run() == refused("{place}: must be at least 1")
+    expect Removal { needs: "null" }.run() == refused("{place}: is null")
+    expect Removal { more_quorums: `, {"team": "core", "needs": 2}` }.run()
+      == refused("kind removal names the team core twice")
+  })
+}
