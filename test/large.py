@@ -78,3 +78,24 @@ for i, report in enumerate(reports):
 
 listed = subprocess.check_output(command + ["--for", "r1999"], input=catalog, text=True)
 assert listed.splitlines() == [line for _, _, line in sorted(reminders)]
+
+# The same again, where every kind needs all of its teams. Nobody's leave is indefinite now, so only
+# r1999 holds anything up, and only where their team, t9, is required.
+whole = json.loads(catalog)
+for each in whole["reviewers"]:
+    each["absences"] = [absence for absence in each["absences"] if absence["to"] != "9999-12-31"]
+for each in whole["kinds"]:
+    del each["follower_wait"]
+    for quorum in each["quorums"]:
+        quorum["needs"] = "all"
+
+reports = subprocess.check_output(command, input=json.dumps(whole), text=True).split("\n\n")
+assert len(reports) == PROPOSALS
+for i, report in enumerate(reports):
+    days = 1 + i % 50
+    teams = [(days + n) % TEAMS for n in range(2)]
+    closes = 2 * days + (21 if 9 in teams else 1)
+    status = "accepted" if closes <= 70 else "open"
+    expected = [f"p{i} (k{days} of a): {status}", f"  earliest closing date: {day(closes)}"]
+    assert report.splitlines()[:2] == expected, report
+    assert report.count(f" counted, {REVIEWERS // TEAMS} needed (all)\n") == 2, report
