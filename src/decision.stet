@@ -1,8 +1,9 @@
 // The library's main call, which says where a proposal stands on a given date.
 import time { Date, DayNumber }
 import ./availability { Days }
-import ./closing { Policy, closing_date, has_less_time, may_close }
+import ./closing { Policy, Quorum, closing_date, has_less_time, may_close }
 import ./followers { FollowerProgress, follower_progress }
+import ./names { Name }
 import ./progress { TeamProgress, team_progress }
 import ./proposals { Objection, Proposal }
 import ./reviewers { Reviewer, Roster }
@@ -148,4 +149,28 @@ pub proof fn followers_get_their_chance(
   claim follower.has_had_turn(proposal, policy.available_days, today.day_number())
     or today.day_number() - proposal.announced.day_number() - 1 >= wait
     or today.plus_days(1) is none
+}
+
+// If a kind needs all of a team, nothing is accepted behind the back of a member who can count.
+pub proof fn whole_team_gets_its_chance(
+  roster: Roster,
+  policy: Policy,
+  proposal: Proposal,
+  today: Date,
+  team: Name,
+  member: Reviewer,
+) {
+  require policy.quorums.has(Quorum.all_of(team))
+  require roster.reviewers.has(member), member.teams.has(team), member.is_impartial(proposal)
+  require decide(roster, policy, proposal, today).status is :accepted
+  claim member.has_had_turn(proposal, policy.available_days, today.day_number())
+}
+
+// A quorum that's given as a number needs just that, whoever is in the team or is excluded.
+pub proof fn numbers_are_kept(roster: Roster, policy: Policy, proposal: Proposal, today: Date) {
+  spec teams = decide(roster, policy, proposal, today).teams
+
+  claim every i, quorum in policy.quorums {
+    if quorum.needs is some(number) { teams[i].needs == number and not teams[i].needs_all }
+  }
 }

@@ -207,3 +207,21 @@ pub proof fn nobody_is_overlooked(
     or team.awaited.map(each => each.name).has(member.name)
     or team.excluded.map(each => each.name).has(member.name)
 }
+
+// A whole team is complete exactly when someone in it can count, and nobody who can is still to
+// have their turn. So an author or a member with a conflict isn't needed.
+pub proof fn whole_team_needs_just_those_who_can_count(
+  roster: Roster,
+  name: Name,
+  proposal: Proposal,
+  days: Days,
+  today: Date,
+) {
+  spec team = team_progress(roster, Quorum.all_of(name), proposal, days, today)
+
+  claim (team.counted.size >= team.needs)
+    == ((any each in roster.reviewers { each.teams.has(name) and each.is_impartial(proposal) })
+      and every each in roster.reviewers {
+        not is_pending(each, name, proposal, days, today.day_number())
+      })
+}
