@@ -43,6 +43,16 @@ The file `-` is standard input. The exit code is 0 whatever the statuses are, 1 
 2 for a wrong option, a file that can't be read or a `--for` name that isn't a reviewer's, and 3 if
 output was lost.
 
+### A whole team
+
+A quorum's `needs` may be `"all"`, written exactly so, in place of a number. It then needs every member
+of the team who can count toward the proposal, which leaves out authors and those with a conflict. The
+team's line gives that proposal's number:
+
+      core: 1 counted, 3 needed (all)
+
+If nobody in the team can count, it still needs one, so the proposal is stalled.
+
 ### Followers
 
 A reviewer may follow apps, whatever their teams. If a kind has a `follower_wait`, its proposals close
@@ -91,7 +101,7 @@ may be left out, and unknown ones are refused. Dates are written as `2027-01-07`
 | List | Fields of each entry |
 |-|-|
 | `reviewers` | `name`, `teams`, `free_days` (`mon` to `sun`), [`absences`: each `from` and `to`, both included], [`conflicts`: names of apps or people], [`joined`], [`follows`: names of apps] |
-| `kinds` | `name`, `available_days`, `quorums`: each a `team` and how many of it the kind `needs`, [`follower_wait`: at least 1, or `null` for no wait] |
+| `kinds` | `name`, `available_days`, `quorums`: each a `team` and how many of it the kind `needs` (at least 1, or `"all"`), [`follower_wait`: at least 1, or `null` for no wait] |
 | `proposals` | `id`, `kind`, `app`, `authors`, `announced`, [`responses`: each `by` and `on`], [`objections`: each `by`, `on` and perhaps the date it was `withdrawn`] |
 | [`outsiders`] | Just a name, of someone who isn't a reviewer |
 | [`apps`] | Just a name, of an app |
@@ -122,6 +132,10 @@ reads no files and no clock. `closing_date` gives just the date, and `Catalog.fr
 file above. A decision's `followers` has that part of the report, and
 `reminders_for(catalog, name, today)` gives one reviewer's list.
 
+`Quorum.all_of(team)` asks for a whole team. Such a quorum's `needs` is none, so code that reads that
+field gets an optional. In a decision, each team's `needs` is the number for that proposal, and
+`needs_all` says whether the whole team was asked for.
+
 ## Limits
 
 - A misspelling that's itself on a list can't be caught. If bobb is an outsider, bob counts toward a
@@ -145,6 +159,11 @@ These hold for every roster, policy, proposal and date that the library is given
 - The closing date is the earliest on which enough reviewers from every required team count and, if
   the kind has a wait, either every follower who isn't excluded has had their turn or the wait has
   ended. There's none only if no date up to 9999-12-31 will do.
+- A quorum that's given as a number needs exactly that number. One for a whole team needs as many as
+  can count toward the proposal, or one if nobody can. A decision gives that number, and says whether
+  the whole team was asked for.
+- If the kind needs all of a team, nothing is accepted before each member who can count has had their
+  turn. The team is complete once they all have, if there are any.
 - A proposal is accepted exactly when that date has come and every objection has been withdrawn.
 - Nothing closes before it's announced, or before someone other than its authors has responded or
   had an available day.
@@ -191,7 +210,7 @@ These hold for the command, unless it panics or runs out of memory:
 - Which spellings are the same name, and which are refused. The proofs begin once names have been put
   in their normal form. The tests try every letter that has cases, every character that has a plainer
   form, and every dash, quotation mark and invisible character.
-- Decoding the JSON, including the refusal of unknown fields.
+- Decoding the JSON, including the refusal of unknown fields, and reading a `needs` as a number or `"all"`.
 - How a name or a date is written in the report, since its proof uses the same code for that.
 - How a reviewer's list is worded and printed, and that `--for` chooses it, for the name that's given.
 - That the command uses the file and the date that it's given, or else today's date at UTC−12, and its
@@ -200,6 +219,7 @@ These hold for the command, unless it panics or runs out of memory:
   A script checks that catalog's statuses and dates. The time and memory were measured by hand.
   The script also checks it with everyone following the app, when the reports are six times as long
   and take four times the time. Either way, a reviewer's list took about a tenth as long as the reports.
+  It checks it with whole teams too, which take about as long as numbers do.
 - That long lists of names aren't slow to check. A script tries 200,000 outsiders, as many apps, and a
   conflict with each.
 - That a very long period, such as 999,999 days for a kind that has to wait for responses, isn't slow.

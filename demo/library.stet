@@ -21,6 +21,21 @@ test "a weekend reviewer who misses a weekend gets the next one" {
   expect decided.teams[0].awaited[0].name == name("bob")
 }
 
+test "a whole team is needed, apart from the author" {
+  schedule = Schedule { free_days: [:sat] }
+  roster = Roster(["ann", "bob", "cy"].map(each => Reviewer {
+    name: name(each),
+    teams: [name("core")],
+    schedule,
+  }))
+
+  policy = Policy { available_days: 1, quorums: [Quorum.all_of(name("core"))] }
+  proposal = Proposal { app: name("maps"), authors: [name("ann")], announced: date("2027-01-04") }
+
+  core = decide(roster, policy, proposal, today: date("2027-01-07")).teams[0]
+  expect core.needs == 2 and core.needs_all
+}
+
 test "a follower whose weekend comes after the wait's end is warned" {
   roster = Roster([
     Reviewer {
