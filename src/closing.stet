@@ -377,6 +377,11 @@ pub proof fn following_only_delays_within_wait(
       and sooner.day_number() < later.day_number() <= proposal.announced.day_number() + wait + 1
   }
 
+  // Following adds no place to a team.
+  prove every quorum in policy.quorums {
+    needed(before, quorum, proposal) == needed(after, quorum, proposal)
+  }
+
   // Following fills no place in a team.
   prove every day: DayNumber {
     teams_are_complete(before, policy, proposal, day)
