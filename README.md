@@ -141,56 +141,70 @@ field gets an optional. In a decision, each team's `needs` is the number for tha
 - A misspelling that's itself on a list can't be caught. If bobb is an outsider, bob counts toward a
   proposal of his that's typed as by bobb. Without `apps`, a proposal's misspelled app is taken for a
   new one.
+- Teams aren't checked against any list. A member whose team is misspelled isn't in it, so a proposal
+  that needs all of that team can be accepted without them, and with no warning.
 - Values that a caller builds in code aren't checked against the lists. Only the command and
   `Catalog.from_json` do that.
 - Changes to a reviewer's teams or free days have no history. They apply to days that have passed too,
-  so adding a team or a free day can get an old proposal accepted at once.
-- Nor has following. A new follower can reopen an accepted proposal whose wait hasn't ended, and their
-  list says that they missed those that closed before their turn.
+  so adding a team or a free day can get an old proposal accepted at once. A new member can reopen an
+  accepted proposal that needs all of their team, however long ago it closed.
+- Following has no history either. A new follower can reopen an accepted proposal whose wait hasn't
+  ended, and their list says that they missed those that closed before their turn.
 
 ## What's proved
 
-These hold for every roster, policy, proposal and date that the library is given:
+These hold for every roster, policy, proposal and date that the library is given. They take each name
+as it's written, so they don't protect against the misspellings under [Limits](#limits).
 
-- A reviewer counts exactly when they've joined, and have either responded or had the full number of
-  available days. Only days after both the announcement and their joining are counted.
-- Authors and reviewers with a conflict never count, and no name is on a roster twice. They're known
-  only by name, so a misspelling that gets past the lists, as above, rules nobody out.
+Who counts:
+
+- A reviewer has had their turn exactly when they've joined, and have responded, objected or had the
+  full number of available days. Only days after both the announcement and their joining are counted.
+- A team's member counts exactly when they've had their turn, unless they're an author or have a
+  conflict. Those are excluded, and never count.
+- Nobody counts twice for a team. A roster is refused exactly when a name is on it twice.
+
+When a proposal closes:
+
 - The closing date is the earliest on which enough reviewers from every required team count and, if
   the kind has a wait, either every follower who isn't excluded has had their turn or the wait has
   ended. There's none only if no date up to 9999-12-31 will do.
-- A quorum that's given as a number needs exactly that number. One for a whole team needs as many as
-  can count toward the proposal, or one if nobody can. A decision gives that number, and says whether
-  the whole team was asked for.
-- If the kind needs all of a team, nothing is accepted before each member who can count has had their
-  turn. The team is complete once they all have, if there are any.
-- A proposal is accepted exactly when that date has come and every objection has been withdrawn.
+- A quorum that's given as a number needs exactly that number.
+- If the kind needs all of a team, nothing is accepted before each member who isn't excluded has had
+  their turn, and the team is complete once they have. With no such member, it's never complete.
 - Nothing closes before it's announced, or before someone other than its authors has responded or
   had an available day.
-- Adding absences, giving someone a joining date or making it later never makes a proposal close
-  sooner, lets one close that couldn't, or gets one accepted that wasn't. The two rosters that are
-  compared list the same people in the same order.
-- If the kind has a wait, nothing is accepted before each follower who isn't excluded has had their
-  turn, unless the wait has ended.
-- Following more apps never makes a proposal close sooner, stalls it, lets one close that couldn't, or
-  delays it past the wait's end. With no wait, it doesn't move the date. The rosters are compared in
-  the same way.
-- A proposal is `objected` exactly when an objection is open, and exactly the open ones are listed.
-  With none open, it's `stalled` if there's no closing date, and `open` if that's still to come.
+
+Its status:
+
+- A proposal is `objected` exactly when an objection is open. Otherwise it's `accepted` if its closing
+  date has come, `open` if that's still to come, and `stalled` if it has none.
 - If nothing changes but the date, an `open` proposal is accepted from its closing date on and no
   sooner, and an `accepted` or `stalled` one stays so.
-- Each team lists exactly the members who count, each once, and exactly those who are excluded, with
-  the reason. If too few count, it awaits exactly the other members, and otherwise nobody.
-- Followers are listed exactly when the kind has a wait and the app has one. The wait's end is right,
-  and each follower is in the one group that fits them, in the roster's order. An accepted proposal
-  awaits none of them.
+
+What a change to the roster can do, if it still lists the same people in the same order:
+
+- Adding absences, giving someone a joining date or making it later never makes a proposal close
+  sooner, lets one close that couldn't, or gets one accepted that wasn't.
+- Following more apps never makes a proposal close sooner, stalls it, lets one close that couldn't, or
+  delays it past the wait's end. With no wait, it doesn't move the date.
+
+What the library returns:
+
+- A decision lists exactly the open objections.
+- For each team, it gives the number needed and whether the whole team was asked for. It lists exactly
+  the members who count, and those who are excluded, with the reason. If too few count, it awaits all
+  the other members, and otherwise nobody.
+- It lists followers exactly when the kind has a wait and someone follows the app. The wait's end is
+  right, and each follower is in the one group that fits them, in the roster's order. An accepted
+  proposal awaits none of them.
 - An awaited reviewer's days are the available days that they've had, which are fewer than they need.
-  Their date is the first on which they'll count, and there's none only if no date will do.
+  Their date is the first on which they'll have had their turn, and there's none only if no date will do.
 - A reviewer's list has exactly the proposals, labels and order that are described above, with each
   decision's own status and closing date. So if a proposal concerns them and closes before their turn,
   it's there as missed or as one that they will miss. It's refused only for a name that isn't on the
   roster.
-- `decide` always ends, and never panics. A roster is refused only for a name that's on it twice.
+- `decide` always ends, and never panics.
 
 These hold for the command, unless it panics or runs out of memory:
 
@@ -215,11 +229,11 @@ These hold for the command, unless it panics or runs out of memory:
 - How a reviewer's list is worded and printed, and that `--for` chooses it, for the name that's given.
 - That the command uses the file and the date that it's given, or else today's date at UTC−12, and its
   error messages and exit codes.
-- Size: 2,000 reviewers with 100 absences each, and 1,000 proposals, take about 3 seconds and 40 MB.
-  A script checks that catalog's statuses and dates. The time and memory were measured by hand.
-  The script also checks it with everyone following the app, when the reports are six times as long
-  and take four times the time. Either way, a reviewer's list took about a tenth as long as the reports.
-  It checks it with whole teams too, which take about as long as numbers do.
+- Size: a script checks the statuses and dates of 1,000 proposals that each need two teams of 200, from
+  2,000 reviewers with 100 absences each. Measured by hand, that takes about 3 seconds and 40 MB.
+  The script also checks it with whole teams, which take about as long, and with everyone following
+  the app, which takes four times as long. A reviewer's list took about a tenth as long as the reports.
+  Larger teams take longer: with all 2,000 in one team, the reports took 12 to 22 seconds.
 - That long lists of names aren't slow to check. A script tries 200,000 outsiders, as many apps, and a
   conflict with each.
 - That a very long period, such as 999,999 days for a kind that has to wait for responses, isn't slow.
@@ -229,5 +243,7 @@ code share a mistake.
 
 The order of dates, and that a proposal has an author and a policy asks for at least one reviewer
 and one day, are checked at run time, when the values are made. `Catalog.from_json` fails on a bad
-one, and code that builds one itself panics. [NOTES.md](NOTES.md) has the rules for the cases
-that the spec leaves open.
+one, and code that builds one itself panics. But `Headcount.of(0)` is none, so a quorum that's given
+that asks for the whole team.
+
+[NOTES.md](NOTES.md) has the rules for the cases that the spec leaves open.
