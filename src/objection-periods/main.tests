@@ -641,3 +641,102 @@ test "a kind needs a number or all of a team, and not both" with scenarios {
       == refused("kind removal names the team core twice")
   })
 }
+
+// A catalog in which core is Ann, who's free at weekends, and Bob, on Tuesdays and Wednesdays.
+// Zed's removal of maps was announced on Monday, January 4, and needs two days from all of core.
+// Each field is a piece of the JSON.
+data Pair {
+  anns_teams: Str = `["core"]`,
+  bobs_teams: Str = `["core"]`,
+  needs: Str = `"all"`,
+  more_quorums: Str = "",
+  more_kinds: Text = "",
+  more_lists: Str = "",
+}
+
+fn Pair.json(self) -> Text {
+  """
+    \{"reviewers": [
+      \{"name": "ann", "teams": {@anns_teams}, "free_days": ["sat", "sun"]},
+      \{"name": "bob", "teams": {@bobs_teams}, "free_days": ["tue", "wed"]}],
+     "kinds": [
+      \{"name": "removal", "available_days": 2,
+       "quorums": [\{"team": "core", "needs": {@needs}}{@more_quorums}]}
+      {@more_kinds}],
+     "proposals": [
+      \{"id": "1", "kind": "removal", "app": "maps", "authors": ["zed"],
+       "announced": "2027-01-04"}],
+     "outsiders": ["zed"]
+     {@more_lists}}
+    """
+}
+
+fn Pair.run(self) -> CommandResult { run_command("- --today 2027-01-07", input: @json()) }
+
+fn open_until_anns_turn() -> CommandResult {
+  prints("""
+    1 (removal of maps): open
+      earliest closing date: 2027-01-11
+      core: 1 counted, 2 needed (all)
+        counted: bob
+        awaited: ann (0 of 2 days, counts from 2027-01-11)
+    """)
+}
+
+test "a member's misspelled team is refused, so nothing is accepted without them" with scenarios {
+  with_tool(() => {
+    expect Pair {}.run() == open_until_anns_turn()
+
+    typo = Pair { anns_teams: `["cor"]` }
+    refusal = refused("reviewer ann has the unknown team cor")
+    expect typo.run() == refusal
+    expect run_command("- --for ann --today 2027-01-07", input: typo.json()) == refusal
+    expect Pair { ..typo, needs: "1" }.run() == refusal
+    for more_lists in [`, "teams": ["core"]`, `, "teams": null`] {
+      expect Pair { ..typo, more_lists }.run() == refusal
+    }
+
+    expect Pair { anns_teams: `["core, design"]` }.run()
+      == refused("reviewer ann has the unknown team core, design")
+    expect Pair { anns_teams: "[]" }.run().stdout
+      .starts_with(removal_heading("accepted", "2027-01-07", "1 counted, 1 needed (all)"))
+  })
+}
+
+fn listing_that_needs(team: Str) -> Text {
+  `, {"name": "listing", "available_days": 2, "quorums": [{"team": "` + team + `", "needs": 1}]}`
+}
+
+test "a member's team has to be listed, or if there's no list, named by a kind" with scenarios {
+  with_tool(() => {
+    designer = Pair { anns_teams: `["core", "design"]` }
+    expect designer.run() == refused("reviewer ann has the unknown team design")
+    expect Pair { ..designer, more_lists: `, "teams": ["Core", " design ", "core", "press"]` }.run()
+      == open_until_anns_turn()
+    expect Pair { ..designer, more_kinds: listing_that_needs("design") }.run()
+      == open_until_anns_turn()
+  })
+}
+
+test "a list of teams, even an empty one, has to have every kind's teams" with scenarios {
+  with_tool(() => {
+    expect Pair {
+      more_kinds: listing_that_needs("desing"),
+      more_lists: `, "teams": ["core"]`,
+    }.run() == refused("kind listing has the unknown team desing")
+
+    expect Pair { anns_teams: "[]", bobs_teams: "[]", more_lists: `, "teams": []` }.run()
+      == refused("kind removal has the unknown team core")
+  })
+}
+
+test "a whole team with no members stalls the proposal, listed or not" with scenarios {
+  with_tool(() => {
+    for more_lists in ["", `, "teams": ["core", "design"]`] {
+      printed =
+        Pair { more_quorums: `, {"team": "design", "needs": "all"}`, more_lists }.run().stdout
+      expect printed.starts_with("1 (removal of maps): stalled\n")
+      expect printed.ends_with("\n  design: 0 counted, 1 needed (all)\n")
+    }
+  })
+}
