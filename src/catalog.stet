@@ -19,7 +19,8 @@ data CatalogFile {
   kinds: List<KindEntry>,
   proposals: List<ProposalEntry>,
   outsiders: List<Name> = [],
-  apps: List<Name>?,  // If it's left out, the apps are those that the proposals name.
+  apps: List<Name>?,   // If it's left out, the apps are those that the proposals name.
+  teams: List<Name>?,  // If it's left out, the teams are those that the kinds name.
 }
 
 data ReviewerEntry {
@@ -64,7 +65,8 @@ fn catalog_in(file: CatalogFile) -> Catalog {
       and every entry in file.proposals {
         any kind in file.kinds { kind.name == entry.kind }
       }
-      and file.uses_only_known_names())
+      and file.uses_only_known_names()
+      and file.uses_only_known_teams())
 
   // Nothing in the file is lost or changed, and each proposal gets the policy of its own kind.
   claim if succeeds {
@@ -75,6 +77,13 @@ fn catalog_in(file: CatalogFile) -> Catalog {
   claim if succeeds {
     result.dockets.size == file.proposals.size
       and every i, entry in file.proposals { entry.is_read_as(result.dockets[i], file.kinds) }
+  }
+
+  // Nobody ends up in a team that the maintainers have neither listed nor asked for.
+  claim if succeeds {
+    every reviewer in result.roster.reviewers {
+      every team in reviewer.teams { file.has_team(team) }
+    }
   }
 
   roster = Roster(file.reviewers.map(entry => Reviewer {
@@ -179,6 +188,22 @@ spec fn CatalogFile.uses_only_known_names(self) -> Bool {
     and every entry in @reviewers {
       every conflict in entry.conflicts { @has_person(conflict) or @has_app(conflict) }
         and every app in entry.follows { @has_app(app) }
+    }
+}
+
+spec fn CatalogFile.has_team(self, name: Name) -> Bool {
+  if @teams is some(listed) { return listed.has(name) }
+  any kind in @kinds {
+    any quorum in kind.policy.value.quorums { quorum.team == name }
+  }
+}
+
+spec fn CatalogFile.uses_only_known_teams(self) -> Bool {
+  (every kind in @kinds {
+    every quorum in kind.policy.value.quorums { @has_team(quorum.team) }
+  })
+    and every entry in @reviewers {
+      every team in entry.teams { @has_team(team) }
     }
 }
 
