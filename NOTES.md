@@ -1,12 +1,5 @@
 # Notes
 
-## Open questions for the owner
-1. **What should `"all"` need from a team in which nobody can count?** That's a team whose members are
-   all authors or have conflicts, or one with no members, as when its name is misspelled. Today it
-   stalls the proposal, with `0 counted, 1 needed (all)`. Needing nobody would break rule 6 if that's
-   the kind's only team. Beside another team it could be skipped instead, but it stalls there too,
-   since `"all"` would otherwise ask less than `1` does, and a misspelled team would be bypassed.
-
 ## Rules that must always hold
 1. I count only after I've responded, or have had the full number of my own available days.
 2. I never count toward my own proposal, or toward one where I have a conflict of interest.
@@ -27,6 +20,8 @@
 14. If a kind needs all of my team and I can count toward the proposal, it isn't accepted before I've
     had my turn.
 15. A quorum that's given as a number needs exactly that number.
+16. `"all"` of a team in which nobody can count stalls the proposal, even beside another team.
+17. No catalog gets a report if it uses an unknown team.
 
 ## Other rules
 - Names are the same if they differ only in case, spacing, invisible characters or how an accent was
@@ -59,7 +54,7 @@
   two stall the proposal until they respond.
 - The whole catalog is refused if a reviewer, kind or proposal is listed twice, a proposal's kind is
   unknown, or a response or an objection is dated before the announcement.
-- A `joined` or an `apps` that's `null` is taken as left out.
+- A `joined`, or a catalog's `apps` or `teams`, that's `null` is taken as left out.
 - A policy that's built in code may name a team twice, and then needs the larger number, where the
   whole team stands for its number for that proposal.
 - A follower who was passed over is shown as having had a turn once they've had it, even if that's

@@ -51,7 +51,8 @@ team's line gives that proposal's number:
 
       core: 1 counted, 3 needed (all)
 
-If nobody in the team can count, it still needs one, so the proposal is stalled.
+If nobody in the team can count, it still needs one, so the proposal is stalled, even if its other teams
+are complete.
 
 ### Followers
 
@@ -105,10 +106,11 @@ may be left out, and unknown ones are refused. Dates are written as `2027-01-07`
 | `proposals` | `id`, `kind`, `app`, `authors`, `announced`, [`responses`: each `by` and `on`], [`objections`: each `by`, `on` and perhaps the date it was `withdrawn`] |
 | [`outsiders`] | Just a name, of someone who isn't a reviewer |
 | [`apps`] | Just a name, of an app |
+| [`teams`] | Just a name, of a team |
 
 For indefinite leave, end the absence on `9999-12-31`.
 
-A misspelled name would rule nobody out, or lose a follower, so the catalog is refused unless:
+A misspelled name would rule nobody out, or lose a member or a follower, so the catalog is refused unless:
 
 - Every author is a reviewer or an outsider. Someone who's listed as both is the reviewer.
 - Every proposal's app is in `apps`, if that's given, even empty. If it's left out, the apps are those
@@ -116,8 +118,13 @@ A misspelled name would rule nobody out, or lose a follower, so the catalog is r
   proposal.
 - Every conflict names a reviewer, an outsider or one of the apps.
 - Everything that a reviewer follows is one of the apps.
+- Every team that a kind names is in `teams`, if that's given, even empty, whether or not a proposal
+  uses that kind. If it's left out, the teams are those that the kinds name, so give it if anyone is in
+  a team that no kind needs.
+- Each of a reviewer's teams is one of the teams.
 
-Repeats in `outsiders`, `apps` and `follows` are harmless. Anyone may respond or object, listed or not.
+Repeats in `outsiders`, `apps`, `teams` and `follows` are harmless. Anyone may respond or object, listed
+or not.
 
 It's also refused if a kind names a team twice, even if no proposal uses that kind.
 
@@ -141,8 +148,9 @@ field gets an optional. In a decision, each team's `needs` is the number for tha
 - A misspelling that's itself on a list can't be caught. If bobb is an outsider, bob counts toward a
   proposal of his that's typed as by bobb. Without `apps`, a proposal's misspelled app is taken for a
   new one.
-- Teams aren't checked against any list. A member whose team is misspelled isn't in it, so a proposal
-  that needs all of that team can be accepted without them, and with no warning.
+- A misspelled team that's itself one of the teams can't be caught either. If core and code are both
+  teams, a member of core who's typed as in code isn't waited for. Without `teams`, a kind's misspelled
+  team is taken for a new one, which stalls its proposals.
 - Values that a caller builds in code aren't checked against the lists. Only the command and
   `Catalog.from_json` do that.
 - Changes to a reviewer's teams or free days have no history. They apply to days that have passed too,
@@ -210,8 +218,8 @@ These hold for the command, unless it panics or runs out of memory:
 
 - Once the JSON has been decoded, the catalog has every reviewer and proposal unchanged, and each
   proposal has its own kind's policy. It's refused then exactly when a reviewer, kind or proposal is
-  listed twice, a kind names a team twice, or a conflict, a followed app or a proposal's kind, app or
-  author is unknown.
+  listed twice, a kind names a team twice, or a team, a conflict, a followed app or a proposal's kind,
+  app or author is unknown.
 - Only a catalog that has passed those checks gets a report or a list.
 - A report has the decision's status and closing date, a line for each open objection, each team, and
   each counted, awaited and excluded member, then any wait's end and followers that the decision

@@ -124,6 +124,7 @@ fn catalog_in(file: CatalogFile) -> Catalog {
   })
 
   refuse_unknown_names(file)
+  refuse_unknown_teams(file)
   Catalog { roster, dockets }
 }
 
@@ -155,6 +156,36 @@ fn refuse_unknown_names(file: CatalogFile) {
       }
     }
   }
+}
+
+// A member whose team is misspelled would never be waited for.
+fn refuse_unknown_teams(file: CatalogFile) {
+  claim succeeds == file.uses_only_known_teams()
+
+  teams = known_teams(file)
+  for kind in file.kinds {
+    for quorum in kind.policy.value.quorums {
+      if not teams.has(quorum.team) { fail unknown("kind", kind.name, "team", quorum.team) }
+    }
+  }
+
+  for entry in file.reviewers {
+    for team in entry.teams {
+      if not teams.has(team) { fail unknown("reviewer", entry.name, "team", team) }
+    }
+  }
+}
+
+fn known_teams(file: CatalogFile) -> Set<Name> {
+  claim every name: Name { result.has(name) == file.has_team(name) }
+
+  if file.teams is some(listed) { return Set.of(listed) }
+  var teams = Set<Name>()
+  for kind in file.kinds {
+    for quorum in kind.policy.value.quorums { teams.add(quorum.team) }
+  }
+
+  teams
 }
 
 fn unknown(what: Str, owner: Name, field: Str, name: Name) -> InvalidCatalog {

@@ -165,6 +165,13 @@ test "the lists of outsiders and apps may have any spelling of a name, and repea
   expect refusal(apps, `, "apps": ["Maps", "chess ", "MAPS"]`) == "it was accepted"
 }
 
+test "each of a reviewer's teams has to be a team, and not just a name that's known" {
+  // These are a misspelling, an outsider, a reviewer, an app and a kind.
+  team = each("legl", "ann", "bob", "maps", "listing")
+  expect refusal(`["legal"]`, "[\"legal\", \"{team}\"]")
+    == "reviewer bob has the unknown team {team}"
+}
+
 test "a misspelled or repeated field can't hide an objection or an absence" {
   expect refusal("objections", "objection")
     == `"proposals[0]": line 1: objection isn't allowed here. Did you mean objections?`

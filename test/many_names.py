@@ -1,5 +1,5 @@
 #!/usr/bin/env python3
-"""Runs the built program on very long lists of outsiders, apps and conflicts."""
+"""Runs the built program on very long lists of outsiders, apps, conflicts and teams."""
 import json
 import os
 import subprocess
@@ -9,9 +9,10 @@ NAMES = REVIEWERS * CONFLICTS
 
 
 def reviewer(i):
-    # Each has conflicts with their own share of the outsiders and of the apps.
+    # Each has conflicts with their own share of the outsiders and of the apps, and is in as many teams.
     conflicts = [f"{prefix}{i * CONFLICTS + n}" for prefix in "oa" for n in range(CONFLICTS)]
-    return {"name": f"r{i}", "teams": ["t"], "free_days": ["sat"], "conflicts": conflicts}
+    teams = ["t"] + [f"t{i * CONFLICTS + n}" for n in range(CONFLICTS)]
+    return {"name": f"r{i}", "teams": teams, "free_days": ["sat"], "conflicts": conflicts}
 
 
 def run(outsiders):
@@ -21,6 +22,7 @@ def run(outsiders):
         "proposals": [{"id": "p", "kind": "k", "app": "a0", "authors": ["o100"], "announced": "2027-01-04"}],
         "outsiders": [f"o{n}" for n in range(outsiders)],
         "apps": [f"a{n}" for n in range(NAMES)],
+        "teams": ["t"] + [f"t{n}" for n in range(NAMES)],
     })
 
     command = [os.environ["PROGRAM"], "-", "--today", "2027-01-20"]

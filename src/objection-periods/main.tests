@@ -290,7 +290,8 @@ fn Followed.json(self) -> Text {
       \{"id": "1", "kind": "listing", "app": "maps", "authors": ["{@author}"],
        "announced": "2027-01-04", "responses": {@responses}, "objections": {@objections}}
       {@more_proposals}],
-     "outsiders": ["zed"]}
+     "outsiders": ["zed"],
+     "teams": ["design", "security"]}
     """
 }
 
@@ -517,7 +518,8 @@ fn Removal.json(self) -> Text {
      "proposals": [
       \{"id": "1", "kind": "removal", "app": "maps", "authors": ["{@author}"],
        "announced": "2027-01-04", "responses": {@responses}}],
-     "outsiders": ["zed"]}
+     "outsiders": ["zed"],
+     "teams": ["core", "design"]}
     """
 }
 
