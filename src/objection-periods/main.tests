@@ -649,17 +649,20 @@ test "a kind needs a number or all of a team, and not both" with scenarios {
 // Each field is a piece of the JSON.
 data Pair {
   anns_teams: Str = `["core"]`,
+  anns_conflicts: Str = "[]",
   bobs_teams: Str = `["core"]`,
   needs: Str = `"all"`,
   more_quorums: Str = "",
   more_kinds: Text = "",
+  more_proposals: Text = "",
   more_lists: Str = "",
 }
 
 fn Pair.json(self) -> Text {
   """
     \{"reviewers": [
-      \{"name": "ann", "teams": {@anns_teams}, "free_days": ["sat", "sun"]},
+      \{"name": "ann", "teams": {@anns_teams}, "free_days": ["sat", "sun"],
+       "conflicts": {@anns_conflicts}},
       \{"name": "bob", "teams": {@bobs_teams}, "free_days": ["tue", "wed"]}],
      "kinds": [
       \{"name": "removal", "available_days": 2,
@@ -667,7 +670,8 @@ fn Pair.json(self) -> Text {
       {@more_kinds}],
      "proposals": [
       \{"id": "1", "kind": "removal", "app": "maps", "authors": ["zed"],
-       "announced": "2027-01-04"}],
+       "announced": "2027-01-04"}
+      {@more_proposals}],
      "outsiders": ["zed"]
      {@more_lists}}
     """
@@ -740,5 +744,35 @@ test "a whole team with no members stalls the proposal, listed or not" with scen
       expect printed.starts_with("1 (removal of maps): stalled\n")
       expect printed.ends_with("\n  design: 0 counted, 1 needed (all)\n")
     }
+  })
+}
+
+test "a conflict that names both a person and an app is refused" with scenarios {
+  with_tool(() => {
+    rival = Pair { anns_conflicts: `["zed"]` }
+    refusal = refused("reviewer ann has the conflict zed, which is both a person and an app")
+    expect Pair { ..rival, more_lists: `, "apps": ["maps", "Zed"]` }.run() == refusal
+
+    about_zed = about_chess(2, "removal", "bob", day: 4).replace("chess", "zed")
+    expect Pair { ..rival, more_proposals: about_zed }.run() == refusal
+    expect Pair { anns_conflicts: `["bob"]`, more_lists: `, "apps": ["maps", "bob"]` }.run()
+      == refused("reviewer ann has the conflict bob, which is both a person and an app")
+  })
+}
+
+test "a shared name is fine if no conflict uses it, and so is a conflict with one meaning"
+    with scenarios {
+  with_tool(() => {
+    expect Pair { more_lists: `, "apps": ["maps", "Zed"]` }.run() == open_until_anns_turn()
+
+    renamed = Pair { anns_conflicts: `["zed app"]`, more_lists: `, "apps": ["maps", "zed app"]` }
+    expect renamed.run() == open_until_anns_turn()
+    expect Pair { anns_conflicts: `["zed"]` }.run() == prints("""
+      1 (removal of maps): accepted
+        earliest closing date: 2027-01-07
+        core: 1 counted, 1 needed (all)
+          counted: bob
+          excluded: ann (conflict)
+      """)
   })
 }
