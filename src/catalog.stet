@@ -54,7 +54,8 @@ pub fn Catalog.from_json(source: [u8]) -> Catalog fails InvalidCatalog {
 }
 
 fn catalog_in(file: CatalogFile) -> Catalog {
-  // A file is refused exactly when a name is listed twice, or is used and isn't listed.
+  // A file is refused exactly when a name is listed twice, is used and isn't listed, or is a
+  // conflict with two meanings.
   claim succeeds
     == (are_different(file.reviewers.map(entry => entry.name))
       and are_different(file.kinds.map(entry => entry.name))
@@ -65,7 +66,7 @@ fn catalog_in(file: CatalogFile) -> Catalog {
       and every entry in file.proposals {
         any kind in file.kinds { kind.name == entry.kind }
       }
-      and file.uses_only_known_names()
+      and file.uses_only_clear_names()
       and file.uses_only_known_teams())
 
   // Nothing in the file is lost or changed, and each proposal gets the policy of its own kind.
@@ -83,6 +84,16 @@ fn catalog_in(file: CatalogFile) -> Catalog {
   claim if succeeds {
     every reviewer in result.roster.reviewers {
       every team in reviewer.teams { file.has_team(team) }
+    }
+  }
+
+  // No one conflict rules a reviewer out both of an app's proposals and of an author's.
+  claim if succeeds {
+    every reviewer in result.roster.reviewers {
+      every conflict in reviewer.conflicts {
+        (every docket in result.dockets { docket.proposal.app != conflict })
+          or every docket in result.dockets { not docket.proposal.authors.has(conflict) }
+      }
     }
   }
 
@@ -123,15 +134,15 @@ fn catalog_in(file: CatalogFile) -> Catalog {
     }
   })
 
-  refuse_unknown_names(file)
+  refuse_unclear_names(file)
   refuse_unknown_teams(file)
   Catalog { roster, dockets }
 }
 
 // A misspelled author or conflict would rule nobody out, and a follower of a misspelled app would
 // never be waited for. Responses and objections aren't checked, since anyone may make one.
-fn refuse_unknown_names(file: CatalogFile) {
-  claim succeeds == file.uses_only_known_names()
+fn refuse_unclear_names(file: CatalogFile) {
+  claim succeeds == file.uses_only_clear_names()
 
   people = Set.of(file.reviewers.map(entry => entry.name) + file.outsiders)
   apps = Set.of(file.apps else file.proposals.map(entry => entry.proposal.value.app))
@@ -211,13 +222,14 @@ spec fn CatalogFile.has_app(self, name: Name) -> Bool {
   any entry in @proposals { entry.proposal.value.app == name }
 }
 
-spec fn CatalogFile.uses_only_known_names(self) -> Bool {
+// Whether each person and app is known, and each conflict is with a person or an app, but not both.
+spec fn CatalogFile.uses_only_clear_names(self) -> Bool {
   (every entry in @proposals {
     @has_app(entry.proposal.value.app)
       and every author in entry.proposal.value.authors { @has_person(author) }
   })
     and every entry in @reviewers {
-      every conflict in entry.conflicts { @has_person(conflict) or @has_app(conflict) }
+      every conflict in entry.conflicts { @has_person(conflict) != @has_app(conflict) }
         and every app in entry.follows { @has_app(app) }
     }
 }
