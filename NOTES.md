@@ -21,7 +21,8 @@
     had my turn.
 15. A quorum that's given as a number needs exactly that number.
 16. `"all"` of a team in which nobody can count stalls the proposal, even beside another team.
-17. No catalog gets a report if it uses an unknown team.
+17. No catalog gets a report if it uses an unknown team, or has a conflict that names both a person
+    and an app.
 
 ## Other rules
 - Names are the same if they differ only in case, spacing, invisible characters or how an accent was

@@ -116,7 +116,7 @@ A misspelled name would rule nobody out, or lose a member or a follower, so the 
 - Every proposal's app is in `apps`, if that's given, even empty. If it's left out, the apps are those
   that the proposals name, so give it if anyone follows or has a conflict with an app that has no
   proposal.
-- Every conflict names a reviewer, an outsider or one of the apps.
+- Every conflict names a reviewer, an outsider or one of the apps, and not both a person and an app.
 - Everything that a reviewer follows is one of the apps.
 - Every team that a kind names is in `teams`, if that's given, even empty, whether or not a proposal
   uses that kind. If it's left out, the teams are those that the kinds name, so give it if anyone is in
@@ -151,6 +151,8 @@ field gets an optional. In a decision, each team's `needs` is the number for tha
 - A misspelled team that's itself one of the teams can't be caught either. If core and code are both
   teams, a member of core who's typed as in code isn't waited for. Without `teams`, a kind's misspelled
   team is taken for a new one, which stalls its proposals.
+- A conflict can't tell a person from an app of the same name, so one of them must be renamed before
+  anyone has a conflict with either. A shared name that no conflict uses is fine.
 - Values that a caller builds in code aren't checked against the lists. Only the command and
   `Catalog.from_json` do that.
 - Changes to a reviewer's teams or free days have no history. They apply to days that have passed too,
@@ -218,8 +220,8 @@ These hold for the command, unless it panics or runs out of memory:
 
 - Once the JSON has been decoded, the catalog has every reviewer and proposal unchanged, and each
   proposal has its own kind's policy. It's refused then exactly when a reviewer, kind or proposal is
-  listed twice, a kind names a team twice, or a team, a conflict, a followed app or a proposal's kind,
-  app or author is unknown.
+  listed twice, a kind names a team twice, a conflict names both a person and an app, or a team, a
+  conflict, a followed app or a proposal's kind, app or author is unknown.
 - Only a catalog that has passed those checks gets a report or a list.
 - A report has the decision's status and closing date, a line for each open objection, each team, and
   each counted, awaited and excluded member, then any wait's end and followers that the decision

@@ -159,6 +159,14 @@ fn refuse_unclear_names(file: CatalogFile) {
       if not people.has(conflict) and not apps.has(conflict) {
         fail unknown("reviewer", entry.name, "conflict", conflict)
       }
+
+      // It would rule the reviewer out of the namesake's proposals too.
+      if people.has(conflict) and apps.has(conflict) {
+        fail InvalidCatalog {
+          message: "reviewer {entry.name} has the conflict {conflict}, "
+            + "which is both a person and an app",
+        }
+      }
     }
 
     for app in entry.follows {
