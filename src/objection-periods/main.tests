@@ -650,11 +650,14 @@ test "a kind needs a number or all of a team, and not both" with scenarios {
 data Pair {
   anns_teams: Str = `["core"]`,
   anns_conflicts: Str = "[]",
+  bobs_name: Text = "bob",
   bobs_teams: Str = `["core"]`,
   needs: Str = `"all"`,
   more_quorums: Str = "",
   more_kinds: Text = "",
+  author: Str = "zed",
   more_proposals: Text = "",
+  outsiders: Str = `["zed"]`,
   more_lists: Str = "",
 }
 
@@ -663,16 +666,16 @@ fn Pair.json(self) -> Text {
     \{"reviewers": [
       \{"name": "ann", "teams": {@anns_teams}, "free_days": ["sat", "sun"],
        "conflicts": {@anns_conflicts}},
-      \{"name": "bob", "teams": {@bobs_teams}, "free_days": ["tue", "wed"]}],
+      \{"name": "{@bobs_name}", "teams": {@bobs_teams}, "free_days": ["tue", "wed"]}],
      "kinds": [
       \{"name": "removal", "available_days": 2,
        "quorums": [\{"team": "core", "needs": {@needs}}{@more_quorums}]}
       {@more_kinds}],
      "proposals": [
-      \{"id": "1", "kind": "removal", "app": "maps", "authors": ["zed"],
+      \{"id": "1", "kind": "removal", "app": "maps", "authors": ["{@author}"],
        "announced": "2027-01-04"}
       {@more_proposals}],
-     "outsiders": ["zed"]
+     "outsiders": {@outsiders}
      {@more_lists}}
     """
 }
@@ -774,5 +777,21 @@ test "a shared name is fine if no conflict uses it, and so is a conflict with on
           counted: bob
           excluded: ann (conflict)
       """)
+  })
+}
+
+test "an author doesn't count under another script's apostrophe" with scenarios {
+  with_tool(() => {
+    for mark in ['\u{55a}', '\u{5f3}', '\u{5f4}', '\u{2ee}', '\u{7f4}', '\u{7f5}'] {
+      for outsiders in [`["zed", "d'arc"]`, `["zed"]`] {
+        expect Pair { bobs_name: "d{mark}arc", author: "d'arc", outsiders }.run() == prints("""
+          1 (removal of maps): open
+            earliest closing date: 2027-01-11
+            core: 0 counted, 1 needed (all)
+              awaited: ann (0 of 2 days, counts from 2027-01-11)
+              excluded: d'arc (author)
+          """)
+      }
+    }
   })
 }
