@@ -30,7 +30,8 @@
   is SILA. A blank name is refused, and so is one with a control character, other than whitespace
   at either end.
 - A character in a name is read and shown in its plain form, so ｂｏｂ is bob and Maps™ is mapstm. Every
-  dash is `-`, and every apostrophe or quotation mark is `'`.
+  dash is `-`, and every quotation mark is `'`. So are the backtick, a lone acute accent, the prime, U+02B9,
+  U+02BB, U+02BC, U+02EE, U+055A, U+05F3, U+05F4, U+07F4 and U+07F5.
 - A conflict of interest is with an app or a person. It rules a reviewer out of every proposal about
   that app, or with that person among its authors.
 - A reviewer in two required teams counts for both, so one person can complete two teams. A kind that

@@ -153,6 +153,8 @@ field gets an optional. In a decision, each team's `needs` is the number for tha
   team is taken for a new one, which stalls its proposals.
 - A conflict can't tell a person from an app of the same name, so one of them must be renamed before
   anyone has a conflict with either. A shared name that no conflict uses is fine.
+- Apart from the forms and marks that [NOTES.md](NOTES.md) lists, look-alike characters make different
+  names. So bob with a Cyrillic o isn't bob.
 - Values that a caller builds in code aren't checked against the lists. Only the command and
   `Catalog.from_json` do that.
 - Changes to a reviewer's teams or free days have no history. They apply to days that have passed too,
@@ -233,7 +235,7 @@ These hold for the command, unless it panics or runs out of memory:
 
 - Which spellings are the same name, and which are refused. The proofs begin once names have been put
   in their normal form. The tests try every letter that has cases, every character that has a plainer
-  form, and every dash, quotation mark and invisible character.
+  form, and every dash, quotation mark, apostrophe and invisible character.
 - Decoding the JSON, including the refusal of unknown fields, and reading a `needs` as a number or `"all"`.
 - How a name or a date is written in the report, since its proof uses the same code for that.
 - How a reviewer's list is worded and printed, and that `--for` chooses it, for the name that's given.

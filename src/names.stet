@@ -23,6 +23,15 @@ pub fn Name.of(text: Str) -> Name? {
 const dashes: List<Int> = unicode.property_ranges("Dash") else panic("Unicode has that")
 const quotes: List<Int> = unicode.property_ranges("Quotation_Mark") else panic("Unicode has that")
 
+// These are apostrophes, or are typed for one, though Unicode doesn't call them quotation marks.
+const apostrophes: List<Char> = [
+  '`', '\u{2032}',                             // the backtick and the prime
+  '\u{2b9}', '\u{2bb}', '\u{2bc}', '\u{2ee}',  // modifier letters
+  '\u{55a}',                                   // Armenian
+  '\u{5f3}', '\u{5f4}',                        // the Hebrew geresh and gershayim
+  '\u{7f4}', '\u{7f5}',                        // N'Ko
+]
+
 // A keyboard or an editor chooses between ｂ and b, or a curly and a straight apostrophe, without
 // the writer meaning anything by it.
 fn with_plain_forms(text: Str) -> Text {
@@ -35,11 +44,7 @@ fn with_plain_forms(text: Str) -> Text {
 
 fn plain_mark(c: Char) -> Char {
   if is_among(c, dashes) { return '-' }
-
-  // A backtick, three modifier letters and the prime all stand in for apostrophes.
-  if is_among(c, quotes) or c is '`' | '\u{2b9}' | '\u{2bb}' | '\u{2bc}' | '\u{2032}' {
-    return '\''
-  }
+  if is_among(c, quotes) or apostrophes.has(c) { return '\'' }
 
   // The Braille cell with no dots shows as a space.
   if c.is_space() or c == '\u{2800}' { ' ' } else { c }
@@ -170,6 +175,10 @@ test "what's typed in place of an apostrophe or a space is read as one" {
   mark = each('`', '\u{b4}', '\u{2b9}', '\u{2bb}', '\u{2bc}', '\u{2032}')
   expect Name.of("O{mark}Brien") == Name.of("O'Brien")
   expect Name.of("ann\u{2800}lee\u{2800}") == Name.of("ann lee")
+}
+
+test "other look-alike characters make another name" {
+  expect Name.of("O{each('\u{2bd}', '\u{2c8}', '\u{a78c}')}Brien") != Name.of("O'Brien")
 }
 
 test "names in plain letters and punctuation are kept apart" {
