@@ -3,14 +3,18 @@ import bytes { Bytes }
 import codec
 import csv { Csv }
 import format { Flat }
-import json
+import json { Json }
 import objection_periods { Docket, Name, Policy, Proposal, Quorum }
 import time { Date }
 
 data SavedQuorum is Bytes { quorum: Quorum }
 data SavedPolicy is Bytes { policy: Policy }
 data SavedDocket is Bytes { docket: Docket }
-data Row is Csv { quorum: Flat<Quorum> }
+data Row is Csv, Json { quorum: Flat<Quorum> }
+
+// A quorum that's given as a number has to be written as these are, which can hold any number.
+data Numbered is Csv, Json { team: Name, needs: Int }
+data SavedNumbered is Bytes { quorum: Numbered }
 
 fn name(text: Str) -> Name { Name.of(text) else panic("that's a name") }
 fn two_of_core() -> Quorum { Quorum { team: name("core"), needs: 2 } }
@@ -57,4 +61,40 @@ test "a policy's JSON has a number or \"all\", and reads back" {
   saved = `{"available_days":2,"quorums":[{"team":"core","needs":"all"},{"team":"design","needs":1}]}`
   expect json.encode(policy) == saved
   expect json.decode<Policy>(saved) == policy
+}
+
+fn as_csv<T: Csv>(record: T) -> Text {
+  var sheet = csv.Writer.for_programs(',')
+  sheet.write_header<T>()
+  sheet.write_record(record)
+  sheet.take_text()
+}
+
+fn quorum_in_csv(text: Str) -> Quorum? {
+  rows = csv.decode<Row>(text, ',') catch csv.RecordError(_) { return none }
+  rows[0].quorum.value
+}
+
+test "in every format, a number is written plainly, and reads as itself unless it's below 1"
+    (drawn: Int) {
+  needs = each(drawn, Int.min_value(), -1, 0, 1, Int.max_value())
+  numbered = Numbered { team: name("core"), needs }
+  saved = bytes.encode(SavedNumbered { quorum: numbered })
+  expected: Quorum? = if needs >= 1 { Quorum { team: name("core"), needs } } else { none }
+
+  expect bytes.try_decode<SavedQuorum>(saved)?.quorum == expected
+  expect json.try_decode<Row>(json.encode(numbered))?.quorum.value == expected
+  expect quorum_in_csv(as_csv(numbered)) == expected
+
+  quorum = expected else return
+  expect bytes.encode(SavedQuorum { quorum }) == saved
+  expect json.encode(Row { quorum: Flat(quorum) }) == json.encode(numbered)
+  expect as_csv(Row { quorum: Flat(quorum) }) == as_csv(numbered)
+}
+
+test "a whole team reads back from a row of JSON, and is refused in CSV" {
+  row = Row { quorum: Flat(all_of_core()) }
+  expect json.try_decode<Row>(json.encode(row)) == row
+  expect as_csv(row) == "team,needs\r\ncore,all\r\n"
+  expect quorum_in_csv(as_csv(row)) is none
 }
