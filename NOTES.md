@@ -23,6 +23,7 @@
 16. `"all"` of a team in which nobody can count stalls the proposal, even beside another team.
 17. No catalog gets a report if it uses an unknown team, or has a conflict that names both a person
     and an app.
+18. A quorum asks for the whole team only if I said so, and a saved one never reads back as another.
 
 ## Other rules
 - Names are the same if they differ only in case, spacing, invisible characters or how an accent was

@@ -139,9 +139,11 @@ reads no files and no clock. `closing_date` gives just the date, and `Catalog.fr
 file above. A decision's `followers` has that part of the report, and
 `reminders_for(catalog, name, today)` gives one reviewer's list.
 
-`Quorum.all_of(team)` asks for a whole team. Such a quorum's `needs` is none, so code that reads that
-field gets an optional. In a decision, each team's `needs` is the number for that proposal, and
-`needs_all` says whether the whole team was asked for.
+`Quorum { team, needs: 2 }` asks for a number, and `Quorum.all_of(team)` for a whole team. An optional,
+such as `Headcount.of(n)`, doesn't compile as a `needs`. To read a quorum, call `number()`, which is
+none for a whole team. The field itself is an i128, and then holds the largest one, which no Int can
+reach. In a decision, each team's `needs` is the number for that proposal, and `needs_all` says whether
+the whole team was asked for.
 
 ## Limits
 
@@ -255,7 +257,6 @@ code share a mistake.
 
 The order of dates, and that a proposal has an author and a policy asks for at least one reviewer
 and one day, are checked at run time, when the values are made. `Catalog.from_json` fails on a bad
-one, and code that builds one itself panics. But `Headcount.of(0)` is none, so a quorum that's given
-that asks for the whole team.
+one, and code that builds one itself panics.
 
 [NOTES.md](NOTES.md) has the rules for the cases that the spec leaves open.

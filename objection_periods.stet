@@ -9,6 +9,7 @@ import ./src/catalog
 import ./src/closing
 import ./src/decision
 import ./src/followers
+import ./src/headcounts
 import ./src/names
 import ./src/progress
 import ./src/proposals
@@ -32,7 +33,9 @@ pub type Objection = proposals.Objection
 pub type Proposal = proposals.Proposal
 pub type Response = proposals.Response
 
-pub type Headcount = closing.Headcount
+pub type Headcount = headcounts.Headcount
+pub type Needs = headcounts.Needs
+
 pub type Policy = closing.Policy
 pub type Quorum = closing.Quorum
 pub type Quorums = closing.Quorums

@@ -1,4 +1,5 @@
-import ./helpers { away, january, name, policy, proposal_by, whole_team }
+import ./headcounts { whole_team }
+import ./helpers { away, january, name, policy, proposal_by }
 import ./proposals { Objection, Response }
 
 const bob = `{"name": "Bob", "teams": ["legal"], "free_days": ["sat"], "conflicts": ["chess"],`

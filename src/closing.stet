@@ -2,40 +2,19 @@
 import json { Json }
 import time { Date, DayNumber }
 import ./availability { Days, last_day }
+import ./headcounts { Headcount, Needs, whole_team }
 import ./names { Name }
 import ./proposals { Proposal }
 import ./reviewers { Reviewer, Roster }
 
-pub type Headcount = Int where it >= 1
-
-pub data Quorum {
-  team: Name,
-  needs: Headcount?,  // none if it asks for the whole team, and not for a fixed number
-}
+pub data Quorum { team: Name, needs: Needs }
 
 // Asks for every member of the team who can count toward the proposal.
-pub fn Quorum.all_of(team: Name) -> Quorum { Quorum { team, needs: none } }
+pub fn Quorum.all_of(team: Name) -> Quorum { Quorum { team, needs: whole_team } }
 
-// A file has to say "all", so that a `needs` that's null or left out isn't taken for it.
-data QuorumEntry { team: Name, needs: NeedsEntry }
-type NeedsEntry = number(Headcount) | word(All)
-type All = Text where it == "all", "must be a whole number or \"all\""
-
-pub QuorumEntry is Json
-pub NeedsEntry is Json { tag = :untagged }
-
-pub Quorum is StandIn {
-  fn stand_in(self) -> QuorumEntry {
-    needs: NeedsEntry = if @needs is some(number) { :number(number) } else { :word("all") }
-    QuorumEntry { team: @team, needs }
-  }
-
-  fn from_stand_in(take entry: QuorumEntry) -> Quorum? {
-    match entry.needs {
-      :number(needs) => Quorum { team: entry.team, needs }
-      :word(_) => Quorum.all_of(entry.team)
-    }
-  }
+// Returns the fixed number that it needs, or none if it asks for the whole team.
+pub fn Quorum.number(self) -> Headcount? {
+  if @needs == whole_team { none } else { Int(@needs) }
 }
 
 // With no team to wait for, a proposal would be accepted before anyone had seen it.
@@ -78,7 +57,7 @@ spec fn team_size(reviewers: [Reviewer], team: Name, proposal: Proposal) -> Int 
 }
 
 pub spec fn needed(roster: Roster, quorum: Quorum, proposal: Proposal) -> Int {
-  if quorum.needs is some(number) { return number }
+  if quorum.number() is some(number) { return number }
   max(team_size(roster.reviewers, quorum.team, proposal), 1)
 }
 
@@ -211,7 +190,7 @@ fn quorum_day(roster: Roster, quorum: Quorum, proposal: Proposal, days: Days) ->
 pub fn number_needed(roster: Roster, quorum: Quorum, proposal: Proposal) -> Headcount {
   claim result == needed(roster, quorum, proposal)
 
-  if quorum.needs is some(number) { return number }
+  if quorum.number() is some(number) { return number }
   members =
     roster.reviewers.count(each => each.teams.has(quorum.team) and each.exclusion(proposal) is none)
 

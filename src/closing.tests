@@ -1,5 +1,5 @@
 import ./helpers {
-  away, date, follower, january, name, policy, policy_with_wait, proposal_by, reviewer, whole_team,
+  away, date, follower, january, name, policy, policy_with_wait, proposal_by, reviewer,
 }
 import ./proposals { Response }
 
@@ -13,7 +13,7 @@ fn volunteers() -> Roster {
   ])
 }
 
-fn closes(needs: [(Str, Headcount?)], proposal: Proposal) -> Date? {
+fn closes(needs: [(Str, Needs)], proposal: Proposal) -> Date? {
   closing_date(volunteers(), policy(3, needs), proposal)
 }
 

@@ -171,6 +171,8 @@ pub proof fn numbers_are_kept(roster: Roster, policy: Policy, proposal: Proposal
   spec teams = decide(roster, policy, proposal, today).teams
 
   claim every i, quorum in policy.quorums {
-    if quorum.needs is some(number) { teams[i].needs == number and not teams[i].needs_all }
+    every number: Int {
+      if quorum.needs == number { teams[i].needs == number and not teams[i].needs_all }
+    }
   }
 }

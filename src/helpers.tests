@@ -1,7 +1,8 @@
 // Short ways to write the tests' data. January 4, 2027 is a Monday.
 import time { Date }
 import ./availability { Absence, Days, Schedule, Weekday }
-import ./closing { Headcount, Policy, Quorum }
+import ./closing { Policy, Quorum }
+import ./headcounts { Needs }
 import ./names { Name }
 import ./proposals { Proposal }
 import ./reviewers { Reviewer }
@@ -40,9 +41,7 @@ pub fn policy_with_wait(follower_wait: Days?) -> Policy {
   Policy { ..policy(3, [("legal", 1)]), follower_wait }
 }
 
-pub const whole_team: Headcount? = none
-
-pub fn policy(available_days: Days, teams: [(Str, Headcount?)]) -> Policy {
+pub fn policy(available_days: Days, teams: [(Str, Needs)]) -> Policy {
   Policy {
     available_days,
     quorums: teams.map(((team, needs)) => Quorum { team: name(team), needs }),

@@ -6,7 +6,8 @@ import ./catalog { Catalog, Docket }
 import ./closing { Policy, Quorum }
 import ./decision { Status, decide }
 import ./followers { FollowerProgress }
-import ./helpers { away, january, name, whole_team }
+import ./headcounts { whole_team }
+import ./helpers { away, january, name }
 import ./names { Name }
 import ./progress { Awaited, Excluded }
 import ./proposals { Objection, Proposal, Response }
@@ -59,8 +60,8 @@ fn World.excluded_among(self, reviewers: [Reviewer]) -> List<Excluded> {
 
 fn World.is_short(self, quorum: Quorum, today: Date) -> Bool {
   members = @members(quorum.team)
-  if quorum.needs is some(number) {
-    return members.count(reviewer => @has_had_turn(reviewer, today)) < number
+  if quorum.needs != whole_team {
+    return members.count(reviewer => @has_had_turn(reviewer, today)) < quorum.needs
   }
 
   members.is_empty() or members.any(reviewer => not @has_had_turn(reviewer, today))
@@ -195,8 +196,10 @@ test "a decision agrees with the model" (seed: u64) {
   expect decided.open_objections == world.open_objections(today)
   expect decided.followers == world.follower_progress(today)
   for i, quorum in world.policy.quorums {
-    expect decided.teams[i].needs == (quorum.needs else max(world.members(quorum.team).size, 1))
-    expect decided.teams[i].needs_all == (quorum.needs == whole_team)
+    needs_all = quorum.needs == whole_team
+    expect decided.teams[i].needs_all == needs_all
+    expect decided.teams[i].needs
+      == if needs_all { max(world.members(quorum.team).size, 1) } else { quorum.needs }
 
     counted = world.members(quorum.team).filter(member => world.has_had_turn(member, today))
     expect decided.teams[i].counted == counted.map(each => each.name)

@@ -1,7 +1,8 @@
 // How far one required team has got, and who it's still waiting for.
 import time { Date, DayNumber }
 import ./availability { Days }
-import ./closing { Headcount, Quorum, counts, headcount, needed, number_needed }
+import ./closing { Quorum, counts, headcount, needed, number_needed }
+import ./headcounts { Headcount }
 import ./names { Name }
 import ./proposals { Proposal }
 import ./reviewers { Exclusion, Reviewer, Roster }
@@ -70,7 +71,7 @@ pub spec fn TeamProgress.is_accurate(
   ruled_out = roster.reviewers.filter(each => is_ruled_out(each, quorum.team, proposal))
   @team == quorum.team
     and @needs == needed(roster, quorum, proposal)
-    and @needs_all == (quorum.needs is none)
+    and @needs_all == (quorum.number() is none)
     and @counted == counted.map(each => each.name)
     and @excluded.map(each => each.name) == ruled_out.map(each => each.name)
     and @excluded.all(each => (each.reason is :author) == proposal.authors.has(each.name))
@@ -150,7 +151,7 @@ pub fn team_progress(
   }
 
   needs = number_needed(roster, quorum, proposal)
-  needs_all = quorum.needs is none
+  needs_all = quorum.number() is none
   if counted.size >= needs { awaited.clear() }
   TeamProgress { team: quorum.team, needs, needs_all, counted, awaited, excluded }
 }

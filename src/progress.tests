@@ -1,8 +1,9 @@
-import ./helpers { away, january, name, proposal_by, reviewer, whole_team }
+import ./headcounts { Needs, whole_team }
+import ./helpers { away, january, name, proposal_by, reviewer }
 import ./availability { Schedule }
 import ./proposals { Response }
 
-fn security_on(day: Int, needs: Headcount?) -> TeamProgress {
+fn security_on(day: Int, needs: Needs) -> TeamProgress {
   roster = Roster([
     reviewer("ann", ["security"]),
     reviewer("bob", ["security"]),

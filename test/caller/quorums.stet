@@ -4,7 +4,7 @@ import codec
 import csv { Csv }
 import format { Flat }
 import json { Json }
-import objection_periods { Docket, Name, Policy, Proposal, Quorum }
+import objection_periods { Docket, Headcount, Name, Policy, Proposal, Quorum }
 import time { Date }
 
 data SavedQuorum is Bytes { quorum: Quorum }
@@ -34,6 +34,17 @@ fn quorums_in(row: Str) -> List<Quorum> {
   csv.decode<Row>("team,needs\n{row}\n", ',').map(each => each.quorum.value)
 }
 
+test "a quorum needs the number that it's last given, even if it was for a whole team" (
+  needs: Headcount,
+) {
+  var quorum = all_of_core()
+  expect quorum.number() is none
+  expect Quorum { ..quorum, needs }.number() == needs
+
+  quorum.needs = needs
+  expect quorum == Quorum { team: name("core"), needs }
+}
+
 test "a quorum, a policy and a docket read back from bytes" {
   quorum = each(two_of_core(), all_of_core())
   policy = with_one_of_design(quorum)
@@ -46,19 +57,24 @@ test "a quorum, a policy and a docket read back from bytes" {
 test "bytes from before whole teams still read" {
   // The library wrote these at c776b9c.
   quorum = codec.from_hex("81a98482834cf1df0244636f7265") else panic("that's hex")
-  policy = codec.from_hex("81bf348350209baa6ed9a202834cf1df0244636f7265014664657369676e02e0") else panic("that's hex")
+  policy = codec.from_hex("81bf348350209baa6ed9a202834cf1df0244636f7265014664657369676e02e0")
+    else panic("that's hex")
   expect bytes.try_decode<SavedQuorum>(quorum)?.quorum == two_of_core()
   expect bytes.try_decode<SavedPolicy>(policy)?.policy == with_one_of_design(two_of_core())
 }
 
 test "a quorum is read from CSV if it needs a number that's at least 1" {
   expect quorums_in("core,2") == [two_of_core()]
-  expect quorums_in(each("core,0", "core,most", "core,")) fails csv.RecordError { column: "needs", .. }
+  expect quorums_in(each("core,0", "core,most", "core,")) fails csv.RecordError {
+    column: "needs",
+    ..,
+  }
 }
 
 test "a policy's JSON has a number or \"all\", and reads back" {
   policy = with_one_of_design(all_of_core())
-  saved = `{"available_days":2,"quorums":[{"team":"core","needs":"all"},{"team":"design","needs":1}]}`
+  saved =
+    `{"available_days":2,"quorums":[{"team":"core","needs":"all"},{"team":"design","needs":1}]}`
   expect json.encode(policy) == saved
   expect json.decode<Policy>(saved) == policy
 }
@@ -75,8 +91,9 @@ fn quorum_in_csv(text: Str) -> Quorum? {
   rows[0].quorum.value
 }
 
-test "in every format, a number is written plainly, and reads as itself unless it's below 1"
-    (drawn: Int) {
+test "in every format, a number is written plainly, and reads as itself unless it's below 1" (
+  drawn: Int,
+) {
   needs = each(drawn, Int.min_value(), -1, 0, 1, Int.max_value())
   numbered = Numbered { team: name("core"), needs }
   saved = bytes.encode(SavedNumbered { quorum: numbered })
