@@ -145,6 +145,13 @@ none for a whole team. The field itself is an i128, and then holds the largest o
 reach. In a decision, each team's `needs` is the number for that proposal, and `needs_all` says whether
 the whole team was asked for.
 
+A record of yours that holds a quorum, a policy or a docket can be saved as JSON or as bytes, as in
+[test/caller/quorums.stet](test/caller/quorums.stet). A `Flat<Quorum>` can be a row of CSV too. There a
+whole team is written as `all`, but only a number can be read.
+
+Bytes from before whole teams still read. If your project has a saved/ folder from then, `stet check`
+asks you to confirm that, with `Quorum:same` and `Name:same`.
+
 ## Limits
 
 - A misspelling that's itself on a list can't be caught. If bobb is an outsider, bob counts toward a
@@ -239,6 +246,8 @@ These hold for the command, unless it panics or runs out of memory:
   in their normal form. The tests try every letter that has cases, every character that has a plainer
   form, and every dash, quotation mark, apostrophe and invisible character.
 - Decoding the JSON, including the refusal of unknown fields, and reading a `needs` as a number or `"all"`.
+- That a quorum reads back from JSON, bytes or CSV as itself, apart from a whole team in CSV, which is
+  refused.
 - How a name or a date is written in the report, since its proof uses the same code for that.
 - How a reviewer's list is worded and printed, and that `--for` chooses it, for the name that's given.
 - That the command uses the file and the date that it's given, or else today's date at UTC−12, and its
@@ -248,8 +257,8 @@ These hold for the command, unless it panics or runs out of memory:
   The script also checks it with whole teams, which take about as long, and with everyone following
   the app, which takes four times as long. A reviewer's list took about a tenth as long as the reports.
   Larger teams take longer: with all 2,000 in one team, the reports took 12 to 22 seconds.
-- That long lists of names aren't slow to check. A script tries 200,000 outsiders, as many apps, and a
-  conflict with each.
+- That long lists of names aren't slow to check. A script tries 200,000 outsiders, as many apps, a
+  conflict with each, and 200,000 teams.
 - That a very long period, such as 999,999 days for a kind that has to wait for responses, isn't slow.
 
 Whole decisions are also compared with a slow model on generated catalogs, in case a claim and the

@@ -64,7 +64,7 @@ test "bytes from before whole teams still read" {
 }
 
 test "a quorum is read from CSV if it needs a number that's at least 1" {
-  expect quorums_in("core,2") == [two_of_core()]
+  expect quorums_in(each("core,2", "core, 2 ", "core,2.0")) == [two_of_core()]
   expect quorums_in(each("core,0", "core,most", "core,")) fails csv.RecordError {
     column: "needs",
     ..,
