@@ -57,7 +57,7 @@ spec fn team_size(reviewers: [Reviewer], team: Name, proposal: Proposal) -> Int 
 }
 
 pub spec fn needed(roster: Roster, quorum: Quorum, proposal: Proposal) -> Int {
-  if quorum.number() is some(number) { return number }
+  if quorum.needs != whole_team { return Int(quorum.needs) }
   max(team_size(roster.reviewers, quorum.team, proposal), 1)
 }
 

@@ -2,7 +2,7 @@
 import time { Date, DayNumber }
 import ./availability { Days }
 import ./closing { Quorum, counts, headcount, needed, number_needed }
-import ./headcounts { Headcount }
+import ./headcounts { Headcount, whole_team }
 import ./names { Name }
 import ./proposals { Proposal }
 import ./reviewers { Exclusion, Reviewer, Roster }
@@ -71,7 +71,7 @@ pub spec fn TeamProgress.is_accurate(
   ruled_out = roster.reviewers.filter(each => is_ruled_out(each, quorum.team, proposal))
   @team == quorum.team
     and @needs == needed(roster, quorum, proposal)
-    and @needs_all == (quorum.number() is none)
+    and @needs_all == (quorum.needs == whole_team)
     and @counted == counted.map(each => each.name)
     and @excluded.map(each => each.name) == ruled_out.map(each => each.name)
     and @excluded.all(each => (each.reason is :author) == proposal.authors.has(each.name))
