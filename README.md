@@ -233,6 +233,7 @@ These hold for the command, unless it panics or runs out of memory:
   proposal has its own kind's policy. It's refused then exactly when a reviewer, kind or proposal is
   listed twice, a kind names a team twice, a conflict names both a person and an app, or a team, a
   conflict, a followed app or a proposal's kind, app or author is unknown.
+- In a catalog that passes, no one conflict names both a proposal's app and a proposal's author.
 - Only a catalog that has passed those checks gets a report or a list.
 - A report has the decision's status and closing date, a line for each open objection, each team, and
   each counted, awaited and excluded member, then any wait's end and followers that the decision
