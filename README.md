@@ -30,9 +30,12 @@ That reports on each proposal in the file, as in:
 | `open` | The closing date is still to come. Responses can bring it forward. |
 | `stalled` | Waiting won't close it. A team has too few members who may count and will get their days. |
 
-A day counts once it's over, and the day of the announcement doesn't count. So someone who's free
-every day, and needs two days after Monday's announcement, counts from Thursday. A response or an
-objection counts on the day that it's made.
+A day counts once it's over. The day of the announcement doesn't count, since the announcement may have
+come at the end of it. So someone who's free every day, and needs two days after Monday's announcement,
+counts from Thursday. A response or an objection counts on the day that it's made.
+
+A proposal's authors are excluded, and never count toward it. So is a reviewer who has a conflict of
+interest with its app or with any of its authors.
 
 A reviewer may have a `joined` date. Neither that day nor any before it is an available day, and a
 response or an objection from before then makes them count from that date. The objection blocks as any
@@ -123,10 +126,14 @@ A misspelled name would rule nobody out, or lose a member or a follower, so the 
   a team that no kind needs.
 - Each of a reviewer's teams is one of the teams.
 
-Repeats in `outsiders`, `apps`, `teams` and `follows` are harmless. Anyone may respond or object, listed
-or not.
+Repeats in `outsiders`, `apps`, `teams` and `follows` are harmless. Anyone may respond or object, even
+an author, a reviewer with a conflict or someone who isn't listed.
 
-It's also refused if a kind names a team twice, even if no proposal uses that kind.
+The whole catalog is also refused if:
+
+- A reviewer, a kind or a proposal is listed twice, or a proposal's kind isn't listed.
+- A kind names a team twice, even if no proposal uses that kind.
+- A response or an objection is dated before the announcement.
 
 ## The library
 
