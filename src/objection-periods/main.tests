@@ -1,6 +1,10 @@
 // These tests run the real main on a simulated machine.
+import json
 import server/scenarios { CommandResult, move_clock, run_command, start_command, wait }
+import ./examples { Example, Remark, ReviewerEntry, listing, quorum }
 import /src/helpers { date, january }
+
+with scenarios
 
 const demo: Str = embed "../../demo/catalog.json"
 const demo_report: Str = embed "../../demo/2027-01-07.txt"
@@ -9,14 +13,24 @@ fn with_tool(scene: fn()) {
   scenarios.run(main, autostart: false, files: [("demo", demo)], scene)
 }
 
-test "the demo is reported, from a file or from standard input" with scenarios {
+fn Example.run(self, today: Str = "2027-01-07") -> CommandResult {
+  run_command("- --today {today}", input: json.encode(self))
+}
+
+fn prints(lines: Str) -> CommandResult { CommandResult { stdout: "{lines}\n" } }
+
+fn refused(message: Str) -> CommandResult {
+  CommandResult { exit_code: 1, stderr: "objection-periods: {message}\n" }
+}
+
+test "the demo is reported, from a file or from standard input" {
   with_tool(() => {
     expect run_command("demo --today 2027-01-07") == CommandResult { stdout: demo_report }
     expect run_command("- --today 2027-01-07", input: demo) == CommandResult { stdout: demo_report }
   })
 }
 
-test "a stalled proposal says who could still move it" with scenarios {
+test "a stalled proposal says who could still move it" {
   with_tool(() => {
     on_leave = demo.replace("2027-01-17", "9999-12-31")
     expect run_command("- --today 2027-03-01", input: on_leave).stdout.contains("""
@@ -29,17 +43,17 @@ test "a stalled proposal says who could still move it" with scenarios {
   })
 }
 
-test "a catalog with no proposals prints nothing" with scenarios {
+test "a catalog with no proposals prints nothing" {
   with_tool(() => {
     empty = `{"reviewers": [], "kinds": [], "proposals": []}`
     expect run_command("-", input: empty) == CommandResult {}
   })
 }
 
-test "each failure has its exit code, and prints no decision" with scenarios {
+test "each failure has its exit code, and prints no decision" {
   with_tool(() => {
     expect run_command("-", input: demo.replace(`"102"`, `"101"`))
-      == CommandResult { exit_code: 1, stderr: "objection-periods: proposal 101 is listed twice\n" }
+      == refused("proposal 101 is listed twice")
     expect run_command("x") == CommandResult {
       exit_code: 2,
       stderr: "objection-periods: \"x\": no such file or folder\n",
@@ -50,7 +64,7 @@ test "each failure has its exit code, and prints no decision" with scenarios {
   })
 }
 
-test "a reader that goes away ends the tool with 141" with scenarios {
+test "a reader that goes away ends the tool with 141" {
   with_tool(() => {
     process = start_command("demo")
     process.close_output()
@@ -58,195 +72,153 @@ test "a reader that goes away ends the tool with 141" with scenarios {
   })
 }
 
-// A catalog in which Ann is free at weekends and Bob every day. A listing needs two days from one
-// of them, and one was announced on Monday, January 4. Each field is a piece of the JSON.
-data Example {
-  author: Str = "bob",
-  conflicts: Str = "[]",  // Bob's
-  responses: Str = "[]",
-  objections: Str = "[]",
-  more_reviewers: Str = "",
-  more_quorums: Str = "",
-  more_lists: Str = "",
-}
-
 const every_day = `["mon", "tue", "wed", "thu", "fri", "sat", "sun"]`
-const by_outsider = Example { author: "zed", more_lists: `, "outsiders": ["zed"]` }
 
-fn Example.json(self) -> Text {
-  """
-    \{"reviewers": [
-      \{"name": "ann", "teams": ["security"], "free_days": ["sat", "sun"]},
-      \{"name": "bob", "teams": ["security"], "free_days": {every_day}, "conflicts": {@conflicts}}
-      {@more_reviewers}],
-     "kinds": [
-      \{"name": "listing", "available_days": 2,
-       "quorums": [\{"team": "security", "needs": 1}{@more_quorums}]}],
-     "proposals": [
-      \{"id": "1", "kind": "listing", "app": "maps", "authors": ["{@author}"],
-       "announced": "2027-01-04", "responses": {@responses}, "objections": {@objections}}]
-     {@more_lists}}
-    """
-}
-
-fn Example.run(self, today: Str = "2027-01-07") -> CommandResult {
-  run_command("- --today {today}", input: @json())
-}
-
-fn refused(message: Str) -> CommandResult {
-  CommandResult { exit_code: 1, stderr: "objection-periods: {message}\n" }
-}
-
-fn accepted_on_silence_of(person: Str) -> CommandResult {
-  CommandResult {
-    stdout: """
-      1 (listing of maps): accepted
-        earliest closing date: 2027-01-07
-        security: 1 counted, 1 needed
-          counted: {person}
-
-      """,
-  }
+fn accepted_on_bobs_silence() -> CommandResult {
+  prints("""
+    1 (listing of maps): accepted
+      earliest closing date: 2027-01-07
+      security: 1 counted, 1 needed
+        counted: bob
+    """)
 }
 
 fn waiting_for_ann(bobs_exclusion: Str) -> CommandResult {
-  CommandResult {
-    stdout: """
-      1 (listing of maps): open
-        earliest closing date: 2027-01-11
-        security: 0 counted, 1 needed
-          awaited: ann (0 of 2 days, counts from 2027-01-11)
-          excluded: bob ({bobs_exclusion})
-
-      """,
-  }
+  prints("""
+    1 (listing of maps): open
+      earliest closing date: 2027-01-11
+      security: 0 counted, 1 needed
+        awaited: ann (0 of 2 days, counts from 2027-01-11)
+        excluded: bob ({bobs_exclusion})
+    """)
 }
 
-test "a misspelled author is refused, so they can't count toward their own proposal"
-    with scenarios {
+test "a misspelled author is refused, so they can't count toward their own proposal" {
   with_tool(() => {
+    var catalog = Example { ..listing(), outsiders: [] }
     for author in ["@bob", "bobb", "ann, bob"] {
-      expect Example { author }.run() == refused("proposal 1 has the unknown author {author}")
+      catalog.proposals[0].authors = [author]
+      expect catalog.run() == refused("proposal 1 has the unknown author {author}")
     }
 
-    expect Example { author: " BOB " }.run() == waiting_for_ann("author")
-    expect Example { author: " BOB ", more_lists: `, "outsiders": ["bob"]` }.run()
-      == waiting_for_ann("author")
+    catalog.proposals[0].authors = [" BOB "]
+    expect catalog.run() == waiting_for_ann("author")
+    expect Example { ..catalog, outsiders: ["bob"] }.run() == waiting_for_ann("author")
   })
 }
 
-test "an outside author has to be listed, but anyone may object" with scenarios {
+test "an outside author has to be listed, but anyone may object" {
   with_tool(() => {
-    expect Example { author: "zed" }.run() == refused("proposal 1 has the unknown author zed")
+    var catalog = Example { ..listing(), outsiders: [] }
+    expect catalog.run() == refused("proposal 1 has the unknown author zed")
 
-    listed = Example { author: "zed", more_lists: `, "outsiders": ["Zed"]` }
-    expect listed.run() == accepted_on_silence_of("bob")
-    objected = Example { ..listed, objections: `[{"by": "yan", "on": "2027-01-06"}]` }
-    expect objected.run().stdout.starts_with("1 (listing of maps): objected\n")
+    catalog.outsiders = ["Zed"]
+    expect catalog.run() == accepted_on_bobs_silence()
+
+    catalog.proposals[0].objections = [Remark { by: "yan", on: "2027-01-06" }]
+    expect catalog.run().stdout.starts_with("1 (listing of maps): objected\n")
   })
 }
 
-test "a misspelled conflict is refused, so it can't fail to rule a reviewer out" with scenarios {
+test "a misspelled conflict is refused, so it can't fail to rule a reviewer out" {
   with_tool(() => {
-    expect Example { ..by_outsider, conflicts: `["map"]` }.run()
-      == refused("reviewer bob has the unknown conflict map")
-    for conflicts in [`["maps"]`, `["zed"]`] {
-      expect Example { ..by_outsider, conflicts }.run() == waiting_for_ann("conflict")
+    var catalog = listing()
+    catalog.reviewer("bob").conflicts = ["map"]
+    expect catalog.run() == refused("reviewer bob has the unknown conflict map")
+    for conflict in ["maps", "zed"] {
+      catalog.reviewer("bob").conflicts = [conflict]
+      expect catalog.run() == waiting_for_ann("conflict")
     }
   })
 }
 
-test "a list of apps allows a conflict with any of them, and has to be complete" with scenarios {
+test "a list of apps allows a conflict with any of them, and has to be complete" {
   with_tool(() => {
-    rival = Example { ..by_outsider, conflicts: `["chess"]` }
-    expect Example {
-      ..rival,
-      more_lists: `, "outsiders": ["zed"], "apps": ["chess", "maps"]`,
-    }.run() == accepted_on_silence_of("bob")
-
-    expect Example { ..rival, more_lists: `, "outsiders": ["zed"], "apps": ["chess"]` }.run()
+    var catalog = listing()
+    catalog.reviewer("bob").conflicts = ["chess"]
+    expect Example { ..catalog, apps: ["chess", "maps"] }.run() == accepted_on_bobs_silence()
+    expect Example { ..catalog, apps: ["chess"] }.run()
       == refused("proposal 1 has the unknown app maps")
   })
 }
 
-fn cy_who_joined(on: Str) -> Text {
-  `, {"name": "cy", "teams": ["security"], "free_days": ` + "{every_day}, \"joined\": \"{on}\"}"
+// The listing is Bob's own, and Cy, who's free every day, joins security on that date.
+fn listing_with_newcomer(joined: Text) -> Example {
+  var catalog = listing()
+  catalog.proposals[0].authors = ["bob"]
+  catalog.reviewers.push(ReviewerEntry {
+    name: "cy",
+    teams: ["security"],
+    free_days: examples.every_day,
+    joined,
+  })
+
+  catalog
 }
 
 fn accepted_with_cy(closes: Str) -> CommandResult {
-  CommandResult {
-    stdout: """
-      1 (listing of maps): accepted
-        earliest closing date: {closes}
-        security: 1 counted, 1 needed
-          counted: cy
-          excluded: bob (author)
-
-      """,
-  }
+  prints("""
+    1 (listing of maps): accepted
+      earliest closing date: {closes}
+      security: 1 counted, 1 needed
+        counted: cy
+        excluded: bob (author)
+    """)
 }
 
-test "a newcomer gets no days from before they joined" with scenarios {
+test "a newcomer gets no days from before they joined" {
   with_tool(() => {
-    expect Example { more_reviewers: cy_who_joined("2027-01-07") }.run() == CommandResult {
-      stdout: """
-        1 (listing of maps): open
-          earliest closing date: 2027-01-10
-          security: 0 counted, 1 needed
-            awaited: ann (0 of 2 days, counts from 2027-01-11)
-            awaited: cy (0 of 2 days, counts from 2027-01-10)
-            excluded: bob (author)
-
-        """,
-    }
-
-    expect Example { more_reviewers: cy_who_joined("2027-01-04") }.run()
+    expect listing_with_newcomer(joined: "2027-01-07").run() == prints("""
+      1 (listing of maps): open
+        earliest closing date: 2027-01-10
+        security: 0 counted, 1 needed
+          awaited: ann (0 of 2 days, counts from 2027-01-11)
+          awaited: cy (0 of 2 days, counts from 2027-01-10)
+          excluded: bob (author)
+      """)
+    expect listing_with_newcomer(joined: "2027-01-04").run()
       == accepted_with_cy(closes: "2027-01-07")
   })
 }
 
-test "a newcomer who has already responded counts from the day that they join" with scenarios {
+test "a newcomer who has already responded counts from the day that they join" {
   with_tool(() => {
-    cy = cy_who_joined("2027-01-09")
-    example = Example { more_reviewers: cy, responses: `[{"by": "cy", "on": "2027-01-05"}]` }
-    expect example.run() == CommandResult {
-      stdout: """
-        1 (listing of maps): open
-          earliest closing date: 2027-01-09
-          security: 0 counted, 1 needed
-            awaited: ann (0 of 2 days, counts from 2027-01-11)
-            awaited: cy (0 of 2 days, counts from 2027-01-09)
-            excluded: bob (author)
-
-        """,
-    }
-
-    expect example.run(today: "2027-01-09") == accepted_with_cy(closes: "2027-01-09")
+    var catalog = listing_with_newcomer(joined: "2027-01-09")
+    catalog.proposals[0].responses = [Remark { by: "cy", on: "2027-01-05" }]
+    expect catalog.run() == prints("""
+      1 (listing of maps): open
+        earliest closing date: 2027-01-09
+        security: 0 counted, 1 needed
+          awaited: ann (0 of 2 days, counts from 2027-01-11)
+          awaited: cy (0 of 2 days, counts from 2027-01-09)
+          excluded: bob (author)
+      """)
+    expect catalog.run(today: "2027-01-09") == accepted_with_cy(closes: "2027-01-09")
   })
 }
 
-test "a kind that names a team twice is refused, so one person can't complete both" with scenarios {
+test "a kind that names a team twice is refused, so one person can't complete both" {
   with_tool(() => {
-    expect Example { ..by_outsider, more_quorums: `, {"team": "Security", "needs": 1}` }.run()
-      == refused("kind listing names the team security twice")
+    var catalog = listing()
+    catalog.kinds[0].quorums.push(quorum("Security", needs: "1"))
+    expect catalog.run() == refused("kind listing names the team security twice")
   })
 }
 
-test "without --today, a proposal is accepted at noon in UTC, and no sooner" with scenarios {
+test "without --today, a proposal is accepted at noon in UTC, and no sooner" {
   with_tool(() => {
     move_clock(date("2027-01-07").start_of_day() + 11h + 59m - Clock.now())
-    catalog = by_outsider.json()
-    expect run_command("-", input: catalog).stdout.starts_with("1 (listing of maps): open\n")
-    expect by_outsider.run(today: "2027-01-07") == accepted_on_silence_of("bob")
+    input = json.encode(listing())
+    expect run_command("-", input).stdout.starts_with("1 (listing of maps): open\n")
+    expect listing().run(today: "2027-01-07") == accepted_on_bobs_silence()
     wait(55s)
-    expect run_command("-", input: catalog).stdout.starts_with("1 (listing of maps): open\n")
+    expect run_command("-", input).stdout.starts_with("1 (listing of maps): open\n")
     wait(5s)
-    expect run_command("-", input: catalog) == accepted_on_silence_of("bob")
+    expect run_command("-", input) == accepted_on_bobs_silence()
   })
 }
 
-test "without --today, a day counts once it's over in every time zone" (minutes: u16)
-    with scenarios {
+test "without --today, a day counts once it's over in every time zone" (minutes: u16) {
   with_tool(() => {
     // It's the middle of a minute, since the clock is only set to the nearest millisecond or so.
     now = january(4).start_of_day() + 1m * Int(minutes) + 30s
@@ -256,8 +228,10 @@ test "without --today, a day counts once it's over in every time zone" (minutes:
     local_dates = List.filled_by(27, zone => time.date(now + 1h * (zone - 12)))
     days_over = january(5).through(january(60)).count(day => local_dates.all(local => day < local))
 
-    catalog = by_outsider.json().replace(`"available_days": 2`, `"available_days": 99`)
-    expect run_command("-", input: catalog).stdout.contains("awaited: bob ({days_over} of 99 days")
+    var catalog = listing()
+    catalog.kinds[0].available_days = 99
+    expect run_command("-", input: json.encode(catalog)).stdout
+      .contains("awaited: bob ({days_over} of 99 days")
   })
 }
 
@@ -325,7 +299,7 @@ fn followed_report(
   }
 }
 
-test "a complete team waits for a follower's turn, if the kind has a wait" with scenarios {
+test "a complete team waits for a follower's turn, if the kind has a wait" {
   with_tool(() => {
     for follows in [`["maps"]`, `["maps", " MAPS "]`] {
       expect Followed { follows }.run() == followed_report(
@@ -337,12 +311,11 @@ test "a complete team waits for a follower's turn, if the kind has a wait" with 
 
     expect Followed {}.run("2027-01-11")
       == followed_report("accepted", "2027-01-11", "had a turn: ann")
-    expect Followed { wait: "" }.run() == accepted_on_silence_of("bob")
+    expect Followed { wait: "" }.run() == accepted_on_bobs_silence()
   })
 }
 
-test "a follower who's away is passed over when the wait ends, even if a team is short"
-    with scenarios {
+test "a follower who's away is passed over when the wait ends, even if a team is short" {
   with_tool(() => {
     ann_away = Followed { more_of_ann: absent("2027-01-08", "2027-01-24") }
     expect ann_away.run("2027-01-18")
@@ -365,8 +338,7 @@ test "a follower who's away is passed over when the wait ends, even if a team is
   })
 }
 
-test "a follower's turn ends with a response or an objection, and starts once they've joined"
-    with scenarios {
+test "a follower's turn ends with a response or an objection, and starts once they've joined" {
   with_tool(() => {
     expect Followed { responses: ann_on_the_5th }.run()
       == followed_report("accepted", "2027-01-07", "had a turn: ann")
@@ -388,7 +360,7 @@ test "a follower's turn ends with a response or an objection, and starts once th
   })
 }
 
-test "an excluded follower isn't waited for, and no follower stands in for a team" with scenarios {
+test "an excluded follower isn't waited for, and no follower stands in for a team" {
   with_tool(() => {
     expect Followed { author: "ann" }.run()
       == followed_report("accepted", "2027-01-07", "excluded: ann (author)")
@@ -399,7 +371,7 @@ test "an excluded follower isn't waited for, and no follower stands in for a tea
   })
 }
 
-test "following an unknown app is refused, and so is a wait of no days" with scenarios {
+test "following an unknown app is refused, and so is a wait of no days" {
   with_tool(() => {
     expect Followed { follows: `["map"]` }.run()
       == refused("reviewer ann follows the unknown app map")
@@ -408,8 +380,7 @@ test "following an unknown app is refused, and so is a wait of no days" with sce
   })
 }
 
-test "a follower on indefinite leave doesn't stall a proposal, however long the wait"
-    with scenarios {
+test "a follower on indefinite leave doesn't stall a proposal, however long the wait" {
   with_tool(() => {
     on_leave = Followed {
       wait: `, "follower_wait": 9999999`,
@@ -425,9 +396,7 @@ fn Followed.list_for(self, name: Str, today: Str = "2027-01-07") -> CommandResul
   run_command("- --for {name} --today {today}", input: @json())
 }
 
-fn prints(lines: Str) -> CommandResult { CommandResult { stdout: "{lines}\n" } }
-
-test "a follower's list has a proposal to review until it's accepted" with scenarios {
+test "a follower's list has a proposal to review until it's accepted" {
   with_tool(() => {
     expect Followed {}.list_for("ANN")
       == prints("to review: 1 (listing of maps), open, closing date 2027-01-11")
@@ -435,8 +404,7 @@ test "a follower's list has a proposal to review until it's accepted" with scena
   })
 }
 
-test "a follower who's away is told what they'll miss or missed, until they respond"
-    with scenarios {
+test "a follower who's away is told what they'll miss or missed, until they respond" {
   with_tool(() => {
     ann_away = Followed { more_of_ann: absent("2027-01-08", "2027-01-24") }
     expect ann_away.list_for("ANN")
@@ -451,7 +419,7 @@ test "a follower who's away is told what they'll miss or missed, until they resp
   })
 }
 
-test "there's no list for someone who isn't a reviewer, or from an invalid catalog" with scenarios {
+test "there's no list for someone who isn't a reviewer, or from an invalid catalog" {
   with_tool(() => {
     expect Followed {}.list_for("Zed")
       == CommandResult { exit_code: 2, stderr: "objection-periods: zed isn't a reviewer\n" }
@@ -472,7 +440,7 @@ fn about_chess(id: Int, kind: Str, author: Str, day: Int) -> Text {
     """
 }
 
-test "a list goes by closing date, and ends with the proposals that have none" with scenarios {
+test "a list goes by closing date, and ends with the proposals that have none" {
   with_tool(() => {
     example = Followed {
       more_kinds: `, {"name": "removal", "available_days": 2,`
@@ -536,7 +504,7 @@ fn removal_heading(status: Str, closes: Str, core: Str) -> Text {
   "1 (removal of maps): {status}\n  earliest closing date: {closes}\n  core: {core}\n"
 }
 
-test "a kind that needs all of a team is open until the last member's turn" with scenarios {
+test "a kind that needs all of a team is open until the last member's turn" {
   with_tool(() => {
     expect Removal {}.run() == prints("""
       1 (removal of maps): open
@@ -553,7 +521,7 @@ test "a kind that needs all of a team is open until the last member's turn" with
   })
 }
 
-test "responses bring a whole team's date forward" with scenarios {
+test "responses bring a whole team's date forward" {
   with_tool(() => {
     expect Removal { responses: `[{"by": "cy", "on": "2027-01-05"}]` }.run().stdout
       .starts_with(removal_heading("open", "2027-01-11", "2 counted, 3 needed (all)"))
@@ -564,7 +532,7 @@ test "responses bring a whole team's date forward" with scenarios {
   })
 }
 
-test "an excluded member isn't needed for a whole team, but a number isn't lowered" with scenarios {
+test "an excluded member isn't needed for a whole team, but a number isn't lowered" {
   with_tool(() => {
     for (example, reason) in [
       (Removal { author: "cy" }, "author"),
@@ -590,14 +558,14 @@ test "an excluded member isn't needed for a whole team, but a number isn't lower
   })
 }
 
-test "a member who lists a team twice is needed once" with scenarios {
+test "a member who lists a team twice is needed once" {
   with_tool(() => {
     expect Removal { dees_teams: `["design", "core", " CORE "]` }.run().stdout
       .starts_with(removal_heading("open", "2027-01-16", "1 counted, 4 needed (all)"))
   })
 }
 
-test "a kind may need all of one team and a number from another" with scenarios {
+test "a kind may need all of one team and a number from another" {
   with_tool(() => {
     printed = Removal { more_quorums: `, {"team": "design", "needs": 1}` }.run().stdout
     expect printed.starts_with(removal_heading("open", "2027-01-16", "1 counted, 3 needed (all)"))
@@ -605,7 +573,7 @@ test "a kind may need all of one team and a number from another" with scenarios 
   })
 }
 
-test "a whole team in which nobody can count is reported as one short" with scenarios {
+test "a whole team in which nobody can count is reported as one short" {
   with_tool(() => {
     example = Removal { author: "dee", more_quorums: `, {"team": "design", "needs": "all"}` }
     expect example.run("2027-01-14") == prints("""
@@ -621,7 +589,7 @@ test "a whole team in which nobody can count is reported as one short" with scen
   })
 }
 
-test "a reviewer's list goes by the date that a whole team gives" with scenarios {
+test "a reviewer's list goes by the date that a whole team gives" {
   with_tool(() => {
     expect Removal {}.list_for("cy")
       == prints("to review: 1 (removal of maps), open, closing date 2027-01-14")
@@ -630,7 +598,7 @@ test "a reviewer's list goes by the date that a whole team gives" with scenarios
   })
 }
 
-test "a kind needs a number or all of a team, and not both" with scenarios {
+test "a kind needs a number or all of a team, and not both" {
   with_tool(() => {
     place = `"kinds[0].quorums[0].needs"`
     for needs in [`"ALL"`, `"most"`, `"3"`] {
@@ -692,7 +660,7 @@ fn open_until_anns_turn() -> CommandResult {
     """)
 }
 
-test "a member's misspelled team is refused, so nothing is accepted without them" with scenarios {
+test "a member's misspelled team is refused, so nothing is accepted without them" {
   with_tool(() => {
     expect Pair {}.run() == open_until_anns_turn()
 
@@ -716,7 +684,7 @@ fn listing_that_needs(team: Str) -> Text {
   `, {"name": "listing", "available_days": 2, "quorums": [{"team": "` + team + `", "needs": 1}]}`
 }
 
-test "a member's team has to be listed, or if there's no list, named by a kind" with scenarios {
+test "a member's team has to be listed, or if there's no list, named by a kind" {
   with_tool(() => {
     designer = Pair { anns_teams: `["core", "design"]` }
     expect designer.run() == refused("reviewer ann has the unknown team design")
@@ -727,7 +695,7 @@ test "a member's team has to be listed, or if there's no list, named by a kind" 
   })
 }
 
-test "a list of teams, even an empty one, has to have every kind's teams" with scenarios {
+test "a list of teams, even an empty one, has to have every kind's teams" {
   with_tool(() => {
     expect Pair {
       more_kinds: listing_that_needs("desing"),
@@ -739,7 +707,7 @@ test "a list of teams, even an empty one, has to have every kind's teams" with s
   })
 }
 
-test "a whole team with no members stalls the proposal, listed or not" with scenarios {
+test "a whole team with no members stalls the proposal, listed or not" {
   with_tool(() => {
     for more_lists in ["", `, "teams": ["core", "design"]`] {
       printed =
@@ -750,7 +718,7 @@ test "a whole team with no members stalls the proposal, listed or not" with scen
   })
 }
 
-test "a conflict that names both a person and an app is refused" with scenarios {
+test "a conflict that names both a person and an app is refused" {
   with_tool(() => {
     rival = Pair { anns_conflicts: `["zed"]` }
     refusal = refused("reviewer ann has the conflict zed, which is both a person and an app")
@@ -763,8 +731,7 @@ test "a conflict that names both a person and an app is refused" with scenarios 
   })
 }
 
-test "a shared name is fine if no conflict uses it, and so is a conflict with one meaning"
-    with scenarios {
+test "a shared name is fine if no conflict uses it, and so is a conflict with one meaning" {
   with_tool(() => {
     expect Pair { more_lists: `, "apps": ["maps", "Zed"]` }.run() == open_until_anns_turn()
 
@@ -780,7 +747,7 @@ test "a shared name is fine if no conflict uses it, and so is a conflict with on
   })
 }
 
-test "an author doesn't count under another script's apostrophe" with scenarios {
+test "an author doesn't count under another script's apostrophe" {
   with_tool(() => {
     for mark in ['\u{55a}', '\u{5f3}', '\u{5f4}', '\u{2ee}', '\u{7f4}', '\u{7f5}'] {
       for outsiders in [`["zed", "d'arc"]`, `["zed"]`] {
