@@ -70,3 +70,12 @@ pub fn listing() -> Example {
     proposals: [ProposalEntry { kind: "listing" }],
   }
 }
+
+// That listing, except that Ann is in design and follows maps, and followers get a wait of 14 days.
+pub fn followed_listing() -> Example {
+  var catalog = Example { ..listing(), teams: ["design", "security"] }
+  catalog.reviewer("ann").teams = ["design"]
+  catalog.reviewer("ann").follows = ["maps"]
+  catalog.kinds[0].follower_wait = 14
+  catalog
+}

@@ -1,7 +1,10 @@
 // These tests run the real main on a simulated machine.
 import json
 import server/scenarios { CommandResult, move_clock, run_command, start_command, wait }
-import ./examples { Example, Remark, ReviewerEntry, listing, quorum }
+import ./examples {
+  AbsenceEntry, Example, KindEntry, ProposalEntry, Remark, ReviewerEntry, followed_listing, listing,
+  quorum,
+}
 import /src/helpers { date, january }
 
 with scenarios
@@ -15,6 +18,10 @@ fn with_tool(scene: fn()) {
 
 fn Example.run(self, today: Str = "2027-01-07") -> CommandResult {
   run_command("- --today {today}", input: json.encode(self))
+}
+
+fn Example.list_for(self, name: Str, today: Str = "2027-01-07") -> CommandResult {
+  run_command("- --for {name} --today {today}", input: json.encode(self))
 }
 
 fn prints(lines: Str) -> CommandResult { CommandResult { stdout: "{lines}\n" } }
@@ -235,201 +242,191 @@ test "without --today, a day counts once it's over in every time zone" (minutes:
   })
 }
 
-// A catalog in which Ann, of design, is free at weekends and follows maps, and Bob, of security, is
-// free every day. A listing of maps was announced on Monday, January 4. It needs two days from one
-// of security, and waits 14 for followers. Each field is a piece of the JSON.
-data Followed {
-  follows: Text = `["maps"]`,
-  more_of_ann: Text = "",
-  more_of_bob: Text = "",
-  wait: Text = `, "follower_wait": 14`,
-  author: Text = "zed",
-  responses: Text = "[]",
-  objections: Text = "[]",
-  more_kinds: Text = "",
-  more_proposals: Text = "",
+// The followed listing, where Ann is away for the three weekends after the announcement.
+fn follower_away() -> Example {
+  var catalog = followed_listing()
+  catalog.reviewer("ann").absences = [AbsenceEntry { from: "2027-01-08", to: "2027-01-24" }]
+  catalog
 }
 
-fn Followed.json(self) -> Text {
-  """
-    \{"reviewers": [
-      \{"name": "ann", "teams": ["design"], "free_days": ["sat", "sun"], "follows": {@follows}
-       {@more_of_ann}},
-      \{"name": "bob", "teams": ["security"], "free_days": {every_day}{@more_of_bob}}],
-     "kinds": [
-      \{"name": "listing", "available_days": 2, "quorums": [\{"team": "security", "needs": 1}]
-       {@wait}}
-      {@more_kinds}],
-     "proposals": [
-      \{"id": "1", "kind": "listing", "app": "maps", "authors": ["{@author}"],
-       "announced": "2027-01-04", "responses": {@responses}, "objections": {@objections}}
-      {@more_proposals}],
-     "outsiders": ["zed"],
-     "teams": ["design", "security"]}
-    """
-}
+const ann_on_the_5th = Remark { by: "ann", on: "2027-01-05" }
 
-fn Followed.run(self, today: Str = "2027-01-07") -> CommandResult {
-  run_command("- --today {today}", input: @json())
-}
-
-fn absent(from: Str, to: Str) -> Text {
-  ", \"absences\": [\{\"from\": \"{from}\", \"to\": \"{to}\"}]"
-}
-
-const ann_on_the_5th = `[{"by": "ann", "on": "2027-01-05"}]`
-
-// The report on that catalog once Bob counts, with Ann's line under the followers.
+// The report on the followed listing once Bob counts, with Ann's line under the followers.
 fn followed_report(
   status: Str,
   closes: Str,
   ann: Str,
   wait_ends: Str = "2027-01-19",
 ) -> CommandResult {
-  CommandResult {
-    stdout: """
-      1 (listing of maps): {status}
-        earliest closing date: {closes}
-        security: 1 counted, 1 needed
-          counted: bob
-        followers: wait ends {wait_ends}
-          {ann}
-
-      """,
-  }
+  prints("""
+    1 (listing of maps): {status}
+      earliest closing date: {closes}
+      security: 1 counted, 1 needed
+        counted: bob
+      followers: wait ends {wait_ends}
+        {ann}
+    """)
 }
 
 test "a complete team waits for a follower's turn, if the kind has a wait" {
   with_tool(() => {
-    for follows in [`["maps"]`, `["maps", " MAPS "]`] {
-      expect Followed { follows }.run() == followed_report(
-        "open",
-        "2027-01-11",
-        "awaited: ann (0 of 2 days, counts from 2027-01-11)",
-      )
-    }
+    var catalog = followed_listing()
+    waiting =
+      followed_report("open", "2027-01-11", "awaited: ann (0 of 2 days, counts from 2027-01-11)")
+    expect catalog.run() == waiting
+    expect catalog.run("2027-01-11") == followed_report("accepted", "2027-01-11", "had a turn: ann")
 
-    expect Followed {}.run("2027-01-11")
-      == followed_report("accepted", "2027-01-11", "had a turn: ann")
-    expect Followed { wait: "" }.run() == accepted_on_bobs_silence()
+    var repeated = followed_listing()
+    repeated.reviewer("ann").follows = ["maps", " MAPS "]
+    expect repeated.run() == waiting
+
+    catalog.kinds[0].follower_wait = none
+    expect catalog.run() == accepted_on_bobs_silence()
   })
 }
 
 test "a follower who's away is passed over when the wait ends, even if a team is short" {
   with_tool(() => {
-    ann_away = Followed { more_of_ann: absent("2027-01-08", "2027-01-24") }
-    expect ann_away.run("2027-01-18")
+    var catalog = follower_away()
+    expect catalog.run("2027-01-18")
       == followed_report("open", "2027-01-19", "awaited: ann (0 of 2 days, counts from 2027-02-01)")
-    expect ann_away.run("2027-01-19")
+    expect catalog.run("2027-01-19")
       == followed_report("accepted", "2027-01-19", "passed over: ann")
 
-    both_away = Followed { ..ann_away, more_of_bob: absent("2027-01-05", "2027-01-20") }
-    expect both_away.run("2027-01-19") == CommandResult {
-      stdout: """
-        1 (listing of maps): open
-          earliest closing date: 2027-01-23
-          security: 0 counted, 1 needed
-            awaited: bob (0 of 2 days, counts from 2027-01-23)
-          followers: wait ends 2027-01-19
-            passed over: ann
-
-        """,
-    }
+    catalog.reviewer("bob").absences = [AbsenceEntry { from: "2027-01-05", to: "2027-01-20" }]
+    expect catalog.run("2027-01-19") == prints("""
+      1 (listing of maps): open
+        earliest closing date: 2027-01-23
+        security: 0 counted, 1 needed
+          awaited: bob (0 of 2 days, counts from 2027-01-23)
+        followers: wait ends 2027-01-19
+          passed over: ann
+      """)
   })
 }
 
 test "a follower's turn ends with a response or an objection, and starts once they've joined" {
   with_tool(() => {
-    expect Followed { responses: ann_on_the_5th }.run()
-      == followed_report("accepted", "2027-01-07", "had a turn: ann")
-    expect Followed { objections: ann_on_the_5th }.run() == CommandResult {
-      stdout: """
-        1 (listing of maps): objected
-          earliest closing date: 2027-01-07
-          open objection from ann, dated 2027-01-05
-          security: 1 counted, 1 needed
-            counted: bob
-          followers: wait ends 2027-01-19
-            had a turn: ann
+    var responded = followed_listing()
+    responded.proposals[0].responses = [ann_on_the_5th]
+    expect responded.run() == followed_report("accepted", "2027-01-07", "had a turn: ann")
 
-        """,
-    }
+    var objected = followed_listing()
+    objected.proposals[0].objections = [ann_on_the_5th]
+    expect objected.run() == prints("""
+      1 (listing of maps): objected
+        earliest closing date: 2027-01-07
+        open objection from ann, dated 2027-01-05
+        security: 1 counted, 1 needed
+          counted: bob
+        followers: wait ends 2027-01-19
+          had a turn: ann
+      """)
 
-    expect Followed { more_of_ann: `, "joined": "2027-01-09"` }.run()
+    var joined_late = followed_listing()
+    joined_late.reviewer("ann").joined = "2027-01-09"
+    expect joined_late.run()
       == followed_report("open", "2027-01-17", "awaited: ann (0 of 2 days, counts from 2027-01-17)")
   })
 }
 
 test "an excluded follower isn't waited for, and no follower stands in for a team" {
   with_tool(() => {
-    expect Followed { author: "ann" }.run()
-      == followed_report("accepted", "2027-01-07", "excluded: ann (author)")
-    expect Followed { more_of_ann: `, "conflicts": ["zed"]` }.run()
-      == followed_report("accepted", "2027-01-07", "excluded: ann (conflict)")
-    expect Followed { author: "bob", responses: ann_on_the_5th }.run().stdout
-      .starts_with("1 (listing of maps): stalled\n")
+    var by_ann = followed_listing()
+    by_ann.proposals[0].authors = ["ann"]
+    expect by_ann.run() == followed_report("accepted", "2027-01-07", "excluded: ann (author)")
+
+    var by_rival = followed_listing()
+    by_rival.reviewer("ann").conflicts = ["zed"]
+    expect by_rival.run() == followed_report("accepted", "2027-01-07", "excluded: ann (conflict)")
+
+    var by_bob = followed_listing()
+    by_bob.proposals[0].authors = ["bob"]
+    by_bob.proposals[0].responses = [ann_on_the_5th]
+    expect by_bob.run().stdout.starts_with("1 (listing of maps): stalled\n")
   })
 }
 
 test "following an unknown app is refused, and so is a wait of no days" {
   with_tool(() => {
-    expect Followed { follows: `["map"]` }.run()
-      == refused("reviewer ann follows the unknown app map")
-    expect Followed { wait: `, "follower_wait": 0` }.run()
-      == refused(`"kinds[0].follower_wait": must be at least 1`)
+    var misspelled = followed_listing()
+    misspelled.reviewer("ann").follows = ["map"]
+    expect misspelled.run() == refused("reviewer ann follows the unknown app map")
+
+    var no_days = followed_listing()
+    no_days.kinds[0].follower_wait = 0
+    expect no_days.run() == refused(`"kinds[0].follower_wait": must be at least 1`)
   })
 }
 
 test "a follower on indefinite leave doesn't stall a proposal, however long the wait" {
   with_tool(() => {
-    on_leave = Followed {
-      wait: `, "follower_wait": 9999999`,
-      more_of_ann: absent("2027-01-05", "9999-12-31"),
-    }
+    var catalog = followed_listing()
+    catalog.kinds[0].follower_wait = 9_999_999
+    catalog.reviewer("ann").absences = [AbsenceEntry { from: "2027-01-05", to: "9999-12-31" }]
 
     ann = "awaited: ann (0 of 2 days, counts only by responding)"
-    expect on_leave.run() == followed_report("open", "9999-12-31", ann, wait_ends: "9999-12-31")
+    expect catalog.run() == followed_report("open", "9999-12-31", ann, wait_ends: "9999-12-31")
   })
-}
-
-fn Followed.list_for(self, name: Str, today: Str = "2027-01-07") -> CommandResult {
-  run_command("- --for {name} --today {today}", input: @json())
 }
 
 test "a follower's list has a proposal to review until it's accepted" {
   with_tool(() => {
-    expect Followed {}.list_for("ANN")
+    expect followed_listing().list_for("ANN")
       == prints("to review: 1 (listing of maps), open, closing date 2027-01-11")
-    expect Followed {}.list_for("ANN", "2027-01-11") == prints("nothing for ann")
+    expect followed_listing().list_for("ANN", "2027-01-11") == prints("nothing for ann")
   })
 }
 
 test "a follower who's away is told what they'll miss or missed, until they respond" {
   with_tool(() => {
-    ann_away = Followed { more_of_ann: absent("2027-01-08", "2027-01-24") }
-    expect ann_away.list_for("ANN")
+    var catalog = follower_away()
+    expect catalog.list_for("ANN")
       == prints("will miss: 1 (listing of maps), open, closing date 2027-01-19")
     for today in ["2027-01-19", "2027-02-05"] {
-      expect ann_away.list_for("ANN", today)
+      expect catalog.list_for("ANN", today)
         == prints("missed: 1 (listing of maps), accepted, closing date 2027-01-19")
     }
 
-    responded = Followed { ..ann_away, responses: `[{"by": "ann", "on": "2027-01-30"}]` }
-    expect responded.list_for("ANN", "2027-02-05") == prints("nothing for ann")
+    catalog.proposals[0].responses = [Remark { by: "ann", on: "2027-01-30" }]
+    expect catalog.list_for("ANN", "2027-02-05") == prints("nothing for ann")
   })
 }
 
 test "there's no list for someone who isn't a reviewer, or from an invalid catalog" {
   with_tool(() => {
-    expect Followed {}.list_for("Zed")
+    var catalog = followed_listing()
+    expect catalog.list_for("Zed")
       == CommandResult { exit_code: 2, stderr: "objection-periods: zed isn't a reviewer\n" }
 
-    blank = Followed {}.list_for("\u{200b}")
+    blank = catalog.list_for("\u{200b}")
     expect blank.exit_code == 2 and blank.stdout == ""
+
+    catalog.reviewer("ann").follows = ["map"]
     for name in ["ann", "zed"] {
-      expect Followed { follows: `["map"]` }.list_for(name)
-        == refused("reviewer ann follows the unknown app map")
+      expect catalog.list_for(name) == refused("reviewer ann follows the unknown app map")
     }
+  })
+}
+
+test "a list goes by closing date, and ends with the proposals that have none" {
+  with_tool(() => {
+    var catalog = followed_listing()
+    catalog.kinds.push(KindEntry { name: "removal", quorums: [quorum("security", needs: "2")] })
+
+    chess = ProposalEntry { kind: "listing", app: "chess" }
+    catalog.proposals += [
+      ProposalEntry { ..chess, id: "2", kind: "removal" },
+      ProposalEntry { ..chess, id: "3", announced: "2027-01-06" },
+      ProposalEntry { ..chess, id: "4", announced: "2027-01-05", authors: ["bob"] },
+      ProposalEntry { ..chess, id: "5", announced: "2027-01-01" },
+    ]
+
+    expect catalog.list_for("bob") == prints("""
+      to review: 3 (listing of chess), open, closing date 2027-01-09
+      to review: 1 (listing of maps), open, closing date 2027-01-11
+      to review: 2 (removal of chess), stalled, no closing date
+      """)
   })
 }
 
@@ -438,25 +435,6 @@ fn about_chess(id: Int, kind: Str, author: Str, day: Int) -> Text {
     , \{"id": "{id}", "kind": "{kind}", "app": "chess", "authors": ["{author}"],
        "announced": "{january(day)}"}
     """
-}
-
-test "a list goes by closing date, and ends with the proposals that have none" {
-  with_tool(() => {
-    example = Followed {
-      more_kinds: `, {"name": "removal", "available_days": 2,`
-        + ` "quorums": [{"team": "security", "needs": 2}]}`,
-      more_proposals: about_chess(2, "removal", "zed", day: 4)
-        + about_chess(3, "listing", "zed", day: 6)
-        + about_chess(4, "listing", "bob", day: 5)
-        + about_chess(5, "listing", "zed", day: 1),
-    }
-
-    expect example.list_for("bob") == prints("""
-      to review: 3 (listing of chess), open, closing date 2027-01-09
-      to review: 1 (listing of maps), open, closing date 2027-01-11
-      to review: 2 (removal of chess), stalled, no closing date
-      """)
-  })
 }
 
 // A catalog in which core is Ann, who's free at weekends, Bob, every day, and Cy, on Wednesdays.
