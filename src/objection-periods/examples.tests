@@ -58,6 +58,12 @@ pub fn Example.reviewer(self, name: Str) -> edit ReviewerEntry {
   @reviewers.first_where(each => each.name == name) else panic("the example has that reviewer")
 }
 
+// Returns a copy whose first quorum has that JSON as its `needs`.
+pub fn Example.needing(take self, needs: Str) -> Example {
+  @kinds[0].quorums[0] = quorum(@kinds[0].quorums[0].team, needs)
+  self
+}
+
 // Security is Ann, who's free at weekends, and Bob, every day. The outsider Zed announced a listing
 // of maps on Monday, January 4, and it needs two days from one of security.
 pub fn listing() -> Example {
@@ -77,5 +83,31 @@ pub fn followed_listing() -> Example {
   catalog.reviewer("ann").teams = ["design"]
   catalog.reviewer("ann").follows = ["maps"]
   catalog.kinds[0].follower_wait = 14
+  catalog
+}
+
+// Core is Ann, who's free at weekends, and Bob, on Tuesdays and Wednesdays. The outsider Zed
+// announced a removal of maps on Monday, January 4, and it needs two days from all of core.
+pub fn removal() -> Example {
+  Example {
+    reviewers: [
+      ReviewerEntry { name: "ann", teams: ["core"], free_days: weekends },
+      ReviewerEntry { name: "bob", teams: ["core"], free_days: ["tue", "wed"] },
+    ],
+    kinds: [KindEntry { name: "removal", quorums: [quorum("core", needs: `"all"`)] }],
+    proposals: [ProposalEntry { kind: "removal" }],
+  }
+}
+
+// That removal, except that Bob is free every day, Cy is in core too and is free on Wednesdays, and
+// Dee, of design, is free on Fridays.
+pub fn larger_removal() -> Example {
+  var catalog = Example { ..removal(), teams: ["core", "design"] }
+  catalog.reviewer("bob").free_days = every_day
+  catalog.reviewers += [
+    ReviewerEntry { name: "cy", teams: ["core"], free_days: ["wed"] },
+    ReviewerEntry { name: "dee", teams: ["design"], free_days: ["fri"] },
+  ]
+  catalog.kinds[0].follower_wait = some(none)  // A null is no wait.
   catalog
 }

@@ -2,8 +2,8 @@
 import json
 import server/scenarios { CommandResult, move_clock, run_command, start_command, wait }
 import ./examples {
-  AbsenceEntry, Example, KindEntry, ProposalEntry, Remark, ReviewerEntry, followed_listing, listing,
-  quorum,
+  AbsenceEntry, Example, KindEntry, ProposalEntry, Remark, ReviewerEntry, every_day,
+  followed_listing, larger_removal, listing, removal, quorum,
 }
 import /src/helpers { date, january }
 
@@ -78,8 +78,6 @@ test "a reader that goes away ends the tool with 141" {
     expect process.wait_for_exit(1m) == 141
   })
 }
-
-const every_day = `["mon", "tue", "wed", "thu", "fri", "sat", "sun"]`
 
 fn accepted_on_bobs_silence() -> CommandResult {
   prints("""
@@ -156,7 +154,7 @@ fn listing_with_newcomer(joined: Text) -> Example {
   catalog.reviewers.push(ReviewerEntry {
     name: "cy",
     teams: ["security"],
-    free_days: examples.every_day,
+    free_days: every_day,
     joined,
   })
 
@@ -430,61 +428,14 @@ test "a list goes by closing date, and ends with the proposals that have none" {
   })
 }
 
-fn about_chess(id: Int, kind: Str, author: Str, day: Int) -> Text {
-  """
-    , \{"id": "{id}", "kind": "{kind}", "app": "chess", "authors": ["{author}"],
-       "announced": "{january(day)}"}
-    """
-}
-
-// A catalog in which core is Ann, who's free at weekends, Bob, every day, and Cy, on Wednesdays.
-// Dee, of design, is free on Fridays. A removal of maps was announced on Monday, January 4, and
-// needs two days from all of core. Each field is a piece of the JSON.
-data Removal {
-  needs: Str = `"all"`,
-  more_quorums: Str = "",
-  wait: Str = "null",
-  more_of_cy: Str = "",
-  dees_teams: Str = `["design"]`,
-  more_of_dee: Str = "",
-  author: Str = "zed",
-  responses: Str = "[]",
-}
-
-fn Removal.json(self) -> Text {
-  """
-    \{"reviewers": [
-      \{"name": "ann", "teams": ["core"], "free_days": ["sat", "sun"]},
-      \{"name": "bob", "teams": ["core"], "free_days": {every_day}},
-      \{"name": "cy", "teams": ["core"], "free_days": ["wed"]{@more_of_cy}},
-      \{"name": "dee", "teams": {@dees_teams}, "free_days": ["fri"]{@more_of_dee}}],
-     "kinds": [
-      \{"name": "removal", "available_days": 2, "follower_wait": {@wait},
-       "quorums": [\{"team": "core", "needs": {@needs}}{@more_quorums}]}],
-     "proposals": [
-      \{"id": "1", "kind": "removal", "app": "maps", "authors": ["{@author}"],
-       "announced": "2027-01-04", "responses": {@responses}}],
-     "outsiders": ["zed"],
-     "teams": ["core", "design"]}
-    """
-}
-
-fn Removal.run(self, today: Str = "2027-01-07") -> CommandResult {
-  run_command("- --today {today}", input: @json())
-}
-
-fn Removal.list_for(self, name: Str) -> CommandResult {
-  run_command("- --for {name} --today 2027-01-07", input: @json())
-}
-
-// The first three lines of the report on that catalog.
+// The first three lines of the report on a removal.
 fn removal_heading(status: Str, closes: Str, core: Str) -> Text {
   "1 (removal of maps): {status}\n  earliest closing date: {closes}\n  core: {core}\n"
 }
 
 test "a kind that needs all of a team is open until the last member's turn" {
   with_tool(() => {
-    expect Removal {}.run() == prints("""
+    expect larger_removal().run() == prints("""
       1 (removal of maps): open
         earliest closing date: 2027-01-14
         core: 1 counted, 3 needed (all)
@@ -492,31 +443,35 @@ test "a kind that needs all of a team is open until the last member's turn" {
           awaited: ann (0 of 2 days, counts from 2027-01-11)
           awaited: cy (1 of 2 days, counts from 2027-01-14)
       """)
-    expect Removal {}.run("2027-01-13").stdout
+    expect larger_removal()
+      .run("2027-01-13").stdout
       .starts_with(removal_heading("open", "2027-01-14", "2 counted, 3 needed (all)"))
-    expect Removal {}.run("2027-01-14").stdout
+    expect larger_removal()
+      .run("2027-01-14").stdout
       .starts_with(removal_heading("accepted", "2027-01-14", "3 counted, 3 needed (all)"))
   })
 }
 
 test "responses bring a whole team's date forward" {
   with_tool(() => {
-    expect Removal { responses: `[{"by": "cy", "on": "2027-01-05"}]` }.run().stdout
+    var catalog = larger_removal()
+    catalog.proposals[0].responses.push(Remark { by: "cy", on: "2027-01-05" })
+    expect catalog.run().stdout
       .starts_with(removal_heading("open", "2027-01-11", "2 counted, 3 needed (all)"))
 
-    responses = `[{"by": "cy", "on": "2027-01-05"}, {"by": "ann", "on": "2027-01-05"}]`
-    expect Removal { responses }.run().stdout
+    catalog.proposals[0].responses.push(Remark { by: "ann", on: "2027-01-05" })
+    expect catalog.run().stdout
       .starts_with(removal_heading("accepted", "2027-01-07", "3 counted, 3 needed (all)"))
   })
 }
 
 test "an excluded member isn't needed for a whole team, but a number isn't lowered" {
   with_tool(() => {
-    for (example, reason) in [
-      (Removal { author: "cy" }, "author"),
-      (Removal { more_of_cy: `, "conflicts": ["maps"]` }, "conflict"),
-    ] {
-      expect example.run() == prints("""
+    var by_cy = larger_removal(), with_conflict = larger_removal()
+    by_cy.proposals[0].authors = ["cy"]
+    with_conflict.reviewer("cy").conflicts = ["maps"]
+    for (catalog, reason) in [(by_cy, "author"), (with_conflict, "conflict")] {
+      expect catalog.run() == prints("""
         1 (removal of maps): open
           earliest closing date: 2027-01-11
           core: 1 counted, 2 needed (all)
@@ -524,7 +479,7 @@ test "an excluded member isn't needed for a whole team, but a number isn't lower
             awaited: ann (0 of 2 days, counts from 2027-01-11)
             excluded: cy ({reason})
         """)
-      expect Removal { ..example, needs: "3" }.run() == prints("""
+      expect catalog.needing("3").run() == prints("""
         1 (removal of maps): stalled
           no closing date: too few reviewers will get a turn
           core: 1 counted, 3 needed
@@ -538,14 +493,18 @@ test "an excluded member isn't needed for a whole team, but a number isn't lower
 
 test "a member who lists a team twice is needed once" {
   with_tool(() => {
-    expect Removal { dees_teams: `["design", "core", " CORE "]` }.run().stdout
+    var catalog = larger_removal()
+    catalog.reviewer("dee").teams = ["design", "core", " CORE "]
+    expect catalog.run().stdout
       .starts_with(removal_heading("open", "2027-01-16", "1 counted, 4 needed (all)"))
   })
 }
 
 test "a kind may need all of one team and a number from another" {
   with_tool(() => {
-    printed = Removal { more_quorums: `, {"team": "design", "needs": 1}` }.run().stdout
+    var catalog = larger_removal()
+    catalog.kinds[0].quorums.push(quorum("design", needs: "1"))
+    printed = catalog.run().stdout
     expect printed.starts_with(removal_heading("open", "2027-01-16", "1 counted, 3 needed (all)"))
     expect printed.contains("\n  design: 0 counted, 1 needed\n")
   })
@@ -553,8 +512,10 @@ test "a kind may need all of one team and a number from another" {
 
 test "a whole team in which nobody can count is reported as one short" {
   with_tool(() => {
-    example = Removal { author: "dee", more_quorums: `, {"team": "design", "needs": "all"}` }
-    expect example.run("2027-01-14") == prints("""
+    var catalog = larger_removal()
+    catalog.kinds[0].quorums.push(quorum("design", needs: `"all"`))
+    catalog.proposals[0].authors = ["dee"]
+    expect catalog.run("2027-01-14") == prints("""
       1 (removal of maps): stalled
         no closing date: too few reviewers will get a turn
         core: 3 counted, 3 needed (all)
@@ -569,64 +530,32 @@ test "a whole team in which nobody can count is reported as one short" {
 
 test "a reviewer's list goes by the date that a whole team gives" {
   with_tool(() => {
-    expect Removal {}.list_for("cy")
+    var catalog = larger_removal()
+    expect catalog.list_for("cy")
       == prints("to review: 1 (removal of maps), open, closing date 2027-01-14")
-    expect Removal { wait: "10", more_of_dee: `, "follows": ["maps"]` }.list_for("dee")
+
+    catalog.kinds[0].follower_wait = 10
+    catalog.reviewer("dee").follows = ["maps"]
+    expect catalog.list_for("dee")
       == prints("will miss: 1 (removal of maps), open, closing date 2027-01-15")
   })
 }
 
 test "a kind needs a number or all of a team, and not both" {
   with_tool(() => {
+    var catalog = larger_removal()
     place = `"kinds[0].quorums[0].needs"`
     for needs in [`"ALL"`, `"most"`, `"3"`] {
-      expect Removal { needs }.run() == refused("{place}: must be a whole number or \"all\"")
+      expect catalog.needing(needs).run() == refused("{place}: must be a whole number or \"all\"")
     }
 
-    expect Removal { needs: "0" }.run() == refused("{place}: must be at least 1")
-    expect Removal { needs: "null" }.run() == refused("{place}: is null")
-    expect Removal { more_quorums: `, {"team": "core", "needs": 2}` }.run()
-      == refused("kind removal names the team core twice")
+    expect catalog.needing("0").run() == refused("{place}: must be at least 1")
+    expect catalog.needing("null").run() == refused("{place}: is null")
+
+    catalog.kinds[0].quorums.push(quorum("core", needs: "2"))
+    expect catalog.run() == refused("kind removal names the team core twice")
   })
 }
-
-// A catalog in which core is Ann, who's free at weekends, and Bob, on Tuesdays and Wednesdays.
-// Zed's removal of maps was announced on Monday, January 4, and needs two days from all of core.
-// Each field is a piece of the JSON.
-data Pair {
-  anns_teams: Str = `["core"]`,
-  anns_conflicts: Str = "[]",
-  bobs_name: Text = "bob",
-  bobs_teams: Str = `["core"]`,
-  needs: Str = `"all"`,
-  more_quorums: Str = "",
-  more_kinds: Text = "",
-  author: Str = "zed",
-  more_proposals: Text = "",
-  outsiders: Str = `["zed"]`,
-  more_lists: Str = "",
-}
-
-fn Pair.json(self) -> Text {
-  """
-    \{"reviewers": [
-      \{"name": "ann", "teams": {@anns_teams}, "free_days": ["sat", "sun"],
-       "conflicts": {@anns_conflicts}},
-      \{"name": "{@bobs_name}", "teams": {@bobs_teams}, "free_days": ["tue", "wed"]}],
-     "kinds": [
-      \{"name": "removal", "available_days": 2,
-       "quorums": [\{"team": "core", "needs": {@needs}}{@more_quorums}]}
-      {@more_kinds}],
-     "proposals": [
-      \{"id": "1", "kind": "removal", "app": "maps", "authors": ["{@author}"],
-       "announced": "2027-01-04"}
-      {@more_proposals}],
-     "outsiders": {@outsiders}
-     {@more_lists}}
-    """
-}
-
-fn Pair.run(self) -> CommandResult { run_command("- --today 2027-01-07", input: @json()) }
 
 fn open_until_anns_turn() -> CommandResult {
   prints("""
@@ -640,56 +569,57 @@ fn open_until_anns_turn() -> CommandResult {
 
 test "a member's misspelled team is refused, so nothing is accepted without them" {
   with_tool(() => {
-    expect Pair {}.run() == open_until_anns_turn()
+    var catalog = removal()
+    expect catalog.run() == open_until_anns_turn()
 
-    typo = Pair { anns_teams: `["cor"]` }
+    catalog.reviewer("ann").teams = ["cor"]
     refusal = refused("reviewer ann has the unknown team cor")
-    expect typo.run() == refusal
-    expect run_command("- --for ann --today 2027-01-07", input: typo.json()) == refusal
-    expect Pair { ..typo, needs: "1" }.run() == refusal
-    for more_lists in [`, "teams": ["core"]`, `, "teams": null`] {
-      expect Pair { ..typo, more_lists }.run() == refusal
-    }
+    expect catalog.run() == refusal
+    expect catalog.list_for("ann") == refusal
+    expect catalog.needing("1").run() == refusal
+    expect Example { ..catalog, teams: ["core"] }.run() == refusal
+    expect Example { ..catalog, teams: some(none) }.run() == refusal
 
-    expect Pair { anns_teams: `["core, design"]` }.run()
-      == refused("reviewer ann has the unknown team core, design")
-    expect Pair { anns_teams: "[]" }.run().stdout
+    catalog.reviewer("ann").teams = ["core, design"]
+    expect catalog.run() == refused("reviewer ann has the unknown team core, design")
+
+    catalog.reviewer("ann").teams = []
+    expect catalog.run().stdout
       .starts_with(removal_heading("accepted", "2027-01-07", "1 counted, 1 needed (all)"))
   })
 }
 
-fn listing_that_needs(team: Str) -> Text {
-  `, {"name": "listing", "available_days": 2, "quorums": [{"team": "` + team + `", "needs": 1}]}`
-}
-
 test "a member's team has to be listed, or if there's no list, named by a kind" {
   with_tool(() => {
-    designer = Pair { anns_teams: `["core", "design"]` }
-    expect designer.run() == refused("reviewer ann has the unknown team design")
-    expect Pair { ..designer, more_lists: `, "teams": ["Core", " design ", "core", "press"]` }.run()
+    var catalog = removal()
+    catalog.reviewer("ann").teams = ["core", "design"]
+    expect catalog.run() == refused("reviewer ann has the unknown team design")
+    expect Example { ..catalog, teams: ["Core", " design ", "core", "press"] }.run()
       == open_until_anns_turn()
-    expect Pair { ..designer, more_kinds: listing_that_needs("design") }.run()
-      == open_until_anns_turn()
+
+    catalog.kinds.push(KindEntry { name: "listing", quorums: [quorum("design", needs: "1")] })
+    expect catalog.run() == open_until_anns_turn()
   })
 }
 
 test "a list of teams, even an empty one, has to have every kind's teams" {
   with_tool(() => {
-    expect Pair {
-      more_kinds: listing_that_needs("desing"),
-      more_lists: `, "teams": ["core"]`,
-    }.run() == refused("kind listing has the unknown team desing")
+    var misspelled = Example { ..removal(), teams: ["core"] }
+    misspelled.kinds.push(KindEntry { name: "listing", quorums: [quorum("desing", needs: "1")] })
+    expect misspelled.run() == refused("kind listing has the unknown team desing")
 
-    expect Pair { anns_teams: "[]", bobs_teams: "[]", more_lists: `, "teams": []` }.run()
-      == refused("kind removal has the unknown team core")
+    var no_teams = Example { ..removal(), teams: [] }
+    for edit reviewer in no_teams.reviewers { reviewer.teams = [] }
+    expect no_teams.run() == refused("kind removal has the unknown team core")
   })
 }
 
 test "a whole team with no members stalls the proposal, listed or not" {
   with_tool(() => {
-    for more_lists in ["", `, "teams": ["core", "design"]`] {
-      printed =
-        Pair { more_quorums: `, {"team": "design", "needs": "all"}`, more_lists }.run().stdout
+    var unlisted = removal()
+    unlisted.kinds[0].quorums.push(quorum("design", needs: `"all"`))
+    for catalog in [unlisted, Example { ..unlisted, teams: ["core", "design"] }] {
+      printed = catalog.run().stdout
       expect printed.starts_with("1 (removal of maps): stalled\n")
       expect printed.ends_with("\n  design: 0 counted, 1 needed (all)\n")
     }
@@ -698,24 +628,37 @@ test "a whole team with no members stalls the proposal, listed or not" {
 
 test "a conflict that names both a person and an app is refused" {
   with_tool(() => {
-    rival = Pair { anns_conflicts: `["zed"]` }
+    var with_zed = removal()
+    with_zed.reviewer("ann").conflicts = ["zed"]
     refusal = refused("reviewer ann has the conflict zed, which is both a person and an app")
-    expect Pair { ..rival, more_lists: `, "apps": ["maps", "Zed"]` }.run() == refusal
+    expect Example { ..with_zed, apps: ["maps", "Zed"] }.run() == refusal
 
-    about_zed = about_chess(2, "removal", "bob", day: 4).replace("chess", "zed")
-    expect Pair { ..rival, more_proposals: about_zed }.run() == refusal
-    expect Pair { anns_conflicts: `["bob"]`, more_lists: `, "apps": ["maps", "bob"]` }.run()
+    with_zed.proposals.push(ProposalEntry {
+      id: "2",
+      kind: "removal",
+      app: "zed",
+      authors: ["bob"],
+    })
+
+    expect with_zed.run() == refusal
+
+    var with_bob = Example { ..removal(), apps: ["maps", "bob"] }
+    with_bob.reviewer("ann").conflicts = ["bob"]
+    expect with_bob.run()
       == refused("reviewer ann has the conflict bob, which is both a person and an app")
   })
 }
 
 test "a shared name is fine if no conflict uses it, and so is a conflict with one meaning" {
   with_tool(() => {
-    expect Pair { more_lists: `, "apps": ["maps", "Zed"]` }.run() == open_until_anns_turn()
+    var catalog = removal()
+    expect Example { ..catalog, apps: ["maps", "Zed"] }.run() == open_until_anns_turn()
 
-    renamed = Pair { anns_conflicts: `["zed app"]`, more_lists: `, "apps": ["maps", "zed app"]` }
-    expect renamed.run() == open_until_anns_turn()
-    expect Pair { anns_conflicts: `["zed"]` }.run() == prints("""
+    catalog.reviewer("ann").conflicts = ["zed app"]
+    expect Example { ..catalog, apps: ["maps", "zed app"] }.run() == open_until_anns_turn()
+
+    catalog.reviewer("ann").conflicts = ["zed"]
+    expect catalog.run() == prints("""
       1 (removal of maps): accepted
         earliest closing date: 2027-01-07
         core: 1 counted, 1 needed (all)
@@ -728,8 +671,11 @@ test "a shared name is fine if no conflict uses it, and so is a conflict with on
 test "an author doesn't count under another script's apostrophe" {
   with_tool(() => {
     for mark in ['\u{55a}', '\u{5f3}', '\u{5f4}', '\u{2ee}', '\u{7f4}', '\u{7f5}'] {
-      for outsiders in [`["zed", "d'arc"]`, `["zed"]`] {
-        expect Pair { bobs_name: "d{mark}arc", author: "d'arc", outsiders }.run() == prints("""
+      var catalog = removal()
+      catalog.reviewer("bob").name = "d{mark}arc"
+      catalog.proposals[0].authors = ["d'arc"]
+      for example in [catalog, Example { ..catalog, outsiders: ["zed", "d'arc"] }] {
+        expect example.run() == prints("""
           1 (removal of maps): open
             earliest closing date: 2027-01-11
             core: 0 counted, 1 needed (all)
