@@ -1,6 +1,7 @@
 // Catalog files for the command's tests. A test takes one of the examples below, and changes the
 // fields that it's about. These records are apart from the library's, so they can hold mistakes.
 import json { Json, RawJson }
+import server/scenarios { CommandResult, run_command }
 
 // A none is left out of the file, and a some(none) is written as null.
 pub data Example is Json {
@@ -64,6 +65,20 @@ pub fn Example.needing(take self, needs: Str) -> Example {
   self
 }
 
+pub fn Example.run(self, today: Str = "2027-01-07") -> CommandResult {
+  run_command("- --today {today}", input: json.encode(self))
+}
+
+pub fn Example.list_for(self, name: Str, today: Str = "2027-01-07") -> CommandResult {
+  run_command("- --for {name} --today {today}", input: json.encode(self))
+}
+
+pub fn prints(lines: Str) -> CommandResult { CommandResult { stdout: "{lines}\n" } }
+
+pub fn refused(message: Str) -> CommandResult {
+  CommandResult { exit_code: 1, stderr: "objection-periods: {message}\n" }
+}
+
 // Security is Ann, who's free at weekends, and Bob, every day. The outsider Zed announced a listing
 // of maps on Monday, January 4, and it needs two days from one of security.
 pub fn listing() -> Example {
@@ -77,12 +92,28 @@ pub fn listing() -> Example {
   }
 }
 
+pub fn accepted_on_bobs_silence() -> CommandResult {
+  prints("""
+    1 (listing of maps): accepted
+      earliest closing date: 2027-01-07
+      security: 1 counted, 1 needed
+        counted: bob
+    """)
+}
+
 // That listing, except that Ann is in design and follows maps, and followers get a wait of 14 days.
 pub fn followed_listing() -> Example {
   var catalog = Example { ..listing(), teams: ["design", "security"] }
   catalog.reviewer("ann").teams = ["design"]
   catalog.reviewer("ann").follows = ["maps"]
   catalog.kinds[0].follower_wait = 14
+  catalog
+}
+
+// The followed listing, where Ann is away for the three weekends after the announcement.
+pub fn follower_away() -> Example {
+  var catalog = followed_listing()
+  catalog.reviewer("ann").absences = [AbsenceEntry { from: "2027-01-08", to: "2027-01-24" }]
   catalog
 }
 
@@ -97,6 +128,21 @@ pub fn removal() -> Example {
     kinds: [KindEntry { name: "removal", quorums: [quorum("core", needs: `"all"`)] }],
     proposals: [ProposalEntry { kind: "removal" }],
   }
+}
+
+pub fn open_until_anns_turn() -> CommandResult {
+  prints("""
+    1 (removal of maps): open
+      earliest closing date: 2027-01-11
+      core: 1 counted, 2 needed (all)
+        counted: bob
+        awaited: ann (0 of 2 days, counts from 2027-01-11)
+    """)
+}
+
+// The first three lines of the report on a removal.
+pub fn removal_heading(status: Str, closes: Str, core: Str) -> Text {
+  "1 (removal of maps): {status}\n  earliest closing date: {closes}\n  core: {core}\n"
 }
 
 // That removal, except that Bob is free every day, Cy is in core too and is free on Wednesdays, and
