@@ -10,7 +10,7 @@ trap 'rm -rf "$scratch"' EXIT
 stet new "$scratch/user" tool empty
 cd "$scratch/user"
 stet add "$library" volunteers/objection_periods
-for file in demo/library.stet test/caller/quorums.stet; do
+for file in demo/library.stet test/caller/catalogs.stet test/caller/quorums.stet; do
   copy=src/$(basename "$file")
   sed 's|^import objection_periods|import volunteers/objection_periods|' "$library/$file" > "$copy"
   stet test "$copy"

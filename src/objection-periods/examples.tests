@@ -1,6 +1,7 @@
 // Catalog files for the command's tests. A test takes one of the examples below, and changes the
 // fields that it's about. These records are apart from the library's, so they can hold mistakes.
 import json { Json, RawJson }
+import shlex
 import server/scenarios { CommandResult, run_command }
 
 // A none is left out of the file, and a some(none) is written as null.
@@ -70,7 +71,7 @@ pub fn Example.run(self, today: Str = "2027-01-07") -> CommandResult {
 }
 
 pub fn Example.list_for(self, name: Str, today: Str = "2027-01-07") -> CommandResult {
-  run_command("- --for {name} --today {today}", input: json.encode(self))
+  run_command(shlex.join(["-", "--for", name, "--today", today]), input: json.encode(self))
 }
 
 pub fn prints(lines: Str) -> CommandResult { CommandResult { stdout: "{lines}\n" } }

@@ -2,7 +2,7 @@
 import server/scenarios { CommandResult }
 import ./examples {
   KindEntry, ProposalEntry, Remark, followed_listing, follower_away, larger_removal, prints, quorum,
-  refused,
+  refused, removal,
 }
 import ./main { with_tool }
 
@@ -44,6 +44,15 @@ test "a reviewer's list goes by the date that a whole team gives" {
   })
 }
 
+test "a proposal that's objected to and can't close is still to review" {
+  with_tool(() => {
+    var catalog = removal().needing("3")
+    catalog.proposals[0].objections = [Remark { by: "yan", on: "2027-01-05" }]
+    expect catalog.list_for("ann")
+      == prints("to review: 1 (removal of maps), objected, no closing date")
+  })
+}
+
 test "a list goes by closing date, and ends with the proposals that have none" {
   with_tool(() => {
     var catalog = followed_listing()
@@ -78,5 +87,15 @@ test "there's no list for someone who isn't a reviewer, or from an invalid catal
     for name in ["ann", "zed"] {
       expect catalog.list_for(name) == refused("reviewer ann follows the unknown app map")
     }
+  })
+}
+
+test "a blank name is a wrong option, even if the catalog is invalid" {
+  with_tool(() => {
+    var catalog = removal()
+    catalog.reviewer("ann").teams = ["cor"]
+    blank = catalog.list_for(" ")
+    expect blank.exit_code == 2 and blank.stdout == ""
+    expect blank.stderr.contains("must be a name")
   })
 }

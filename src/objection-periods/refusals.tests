@@ -191,3 +191,10 @@ test "a kind needs a number or all of a team, and not both" {
     expect catalog.run() == refused("kind removal names the team core twice")
   })
 }
+
+test "the number that stands for a whole team in code doesn't ask for one in a file" {
+  with_tool(() => {
+    expect removal().needing("170141183460469231731687303715884105727").run()
+      == refused(`"kinds[0].quorums[0].needs": is out of range`)
+  })
+}

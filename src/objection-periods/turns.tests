@@ -1,6 +1,8 @@
 // Who counts toward a proposal, and from which day.
 import server/scenarios { CommandResult }
-import ./examples { Example, Remark, ReviewerEntry, every_day, listing, prints, removal }
+import ./examples {
+  Example, Remark, ReviewerEntry, every_day, listing, open_until_anns_turn, prints, removal,
+}
 import ./main { with_tool }
 
 with scenarios
@@ -57,6 +59,52 @@ test "a newcomer who has already responded counts from the day that they join" {
           excluded: bob (author)
       """)
     expect catalog.run(today: "2027-01-09") == accepted_with_cy(closes: "2027-01-09")
+  })
+}
+
+test "a joining date of null is taken as left out" {
+  with_tool(() => {
+    var catalog = removal()
+    catalog.reviewer("ann").joined = some(none)
+    expect catalog.run() == open_until_anns_turn()
+  })
+}
+
+test "a leap day is an available day" {
+  with_tool(() => {
+    var catalog = removal()
+    catalog.proposals[0].announced = "2028-02-28"  // a Monday
+    expect catalog.run(today: "2028-03-02") == prints("""
+      1 (removal of maps): open
+        earliest closing date: 2028-03-06
+        core: 1 counted, 2 needed (all)
+          counted: bob
+          awaited: ann (0 of 2 days, counts from 2028-03-06)
+      """)
+  })
+}
+
+test "a conflict between two people rules out only the one who lists it" {
+  with_tool(() => {
+    var catalog = removal().needing("1")
+    catalog.reviewer("ann").conflicts = ["bob"]
+    catalog.proposals[0].authors = ["ann"]
+    expect catalog.run() == prints("""
+      1 (removal of maps): accepted
+        earliest closing date: 2027-01-07
+        core: 1 counted, 1 needed
+          counted: bob
+          excluded: ann (author)
+      """)
+
+    catalog.proposals[0].authors = ["bob"]
+    expect catalog.run() == prints("""
+      1 (removal of maps): stalled
+        no closing date: too few reviewers will get a turn
+        core: 0 counted, 1 needed
+          excluded: ann (conflict)
+          excluded: bob (author)
+      """)
   })
 }
 

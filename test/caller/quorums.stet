@@ -63,6 +63,13 @@ test "bytes from before whole teams still read" {
   expect bytes.try_decode<SavedPolicy>(policy)?.policy == with_one_of_design(two_of_core())
 }
 
+test "bytes that were saved for a whole team still read" {
+  // The library wrote these at d328b3b.
+  saved = codec.from_hex("81a98482834cf1df621fffffffffffffff7f1fffffffffffffffff44636f7265")
+    else panic("that's hex")
+  expect bytes.try_decode<SavedQuorum>(saved)?.quorum == all_of_core()
+}
+
 test "a quorum is read from CSV if it needs a number that's at least 1" {
   expect quorums_in(each("core,2", "core, 2 ", "core,2.0")) == [two_of_core()]
   expect quorums_in(each("core,0", "core,most", "core,")) fails csv.RecordError {
