@@ -15,6 +15,7 @@ import ./src/progress
 import ./src/proposals
 import ./src/reminders
 import ./src/reviewers
+import ./src/turns
 
 pub type Name = names.Name
 
@@ -40,10 +41,10 @@ pub type Policy = closing.Policy
 pub type Quorum = closing.Quorum
 pub type Quorums = closing.Quorums
 
-pub type Awaited = progress.Awaited
-pub type Excluded = progress.Excluded
-pub type TeamProgress = progress.TeamProgress
+pub type Awaited = turns.Awaited
+pub type Excluded = turns.Excluded
 
+pub type TeamProgress = progress.TeamProgress
 pub type FollowerProgress = followers.FollowerProgress
 
 pub type Decision = decision.Decision

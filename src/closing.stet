@@ -6,6 +6,7 @@ import ./headcounts { Headcount, Needs, whole_team }
 import ./names { Name }
 import ./proposals { Proposal }
 import ./reviewers { Reviewer, Roster }
+import ./turns { counts }
 
 pub data Quorum { team: Name, needs: Needs }
 
@@ -29,18 +30,6 @@ pub data Policy {
 
 Policy is Json
 
-pub spec fn counts(
-  reviewer: Reviewer,
-  team: Name,
-  proposal: Proposal,
-  days: Days,
-  day: Int,
-) -> Bool {
-  reviewer.teams.has(team)
-    and reviewer.is_impartial(proposal)
-    and reviewer.has_had_turn(proposal, days, day)
-}
-
 pub spec fn headcount(
   reviewers: [Reviewer],
   team: Name,
@@ -48,7 +37,7 @@ pub spec fn headcount(
   days: Days,
   day: Int,
 ) -> Int {
-  reviewers.count(reviewer => counts(reviewer, team, proposal, days, day))
+  reviewers.count(reviewer => counts(reviewer, :members(team), proposal, days, day))
 }
 
 // The number of the team's members who can count toward the proposal.

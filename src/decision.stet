@@ -164,6 +164,11 @@ pub proof fn whole_team_gets_its_chance(
   require roster.reviewers.has(member), member.teams.has(team), member.is_impartial(proposal)
   require decide(roster, policy, proposal, today).status is :accepted
   claim member.has_had_turn(proposal, policy.available_days, today.day_number())
+
+  // The team was complete, and a whole team is complete only once nobody in it is pending.
+  progress.whole_team_needs_just_those_who_can_count(
+    roster, team, proposal, policy.available_days, today,
+  )
 }
 
 // A quorum that's given as a number needs just that, whoever is in the team or is excluded.

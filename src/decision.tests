@@ -1,6 +1,6 @@
 import ./helpers { january, name, policy, proposal_by, reviewer }
-import ./progress { Excluded }
 import ./reviewers { Reviewer }
+import ./turns { Excluded }
 
 // Bob's turn is over on January 8.
 fn decide_on(day: Int, proposal: Proposal) -> Decision {

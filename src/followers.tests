@@ -1,4 +1,5 @@
 import ./helpers { away, follower, january, name, policy_with_wait, proposal_by, reviewer }
+import ./reviewers { Reviewer }
 
 // The wait ends on January 15.
 fn followers_on(day: Int) -> FollowerProgress {

@@ -9,10 +9,10 @@ import ./followers { FollowerProgress }
 import ./headcounts { whole_team }
 import ./helpers { away, january, name }
 import ./names { Name }
-import ./progress { Awaited, Excluded }
 import ./proposals { Objection, Proposal, Response }
 import ./reminders { Label, reminders_for }
 import ./reviewers { Reviewer, Roster }
+import ./turns { Awaited, Excluded }
 
 data World { reviewers: List<Reviewer>, policy: Policy, proposal: Proposal }
 

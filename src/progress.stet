@@ -1,16 +1,14 @@
 // How far one required team has got, and who it's still waiting for.
-import time { Date, DayNumber }
+import time { Date }
 import ./availability { Days }
-import ./closing { Quorum, counts, headcount, needed, number_needed }
+import ./closing { Quorum, headcount, needed, number_needed }
 import ./headcounts { Headcount, whole_team }
 import ./names { Name }
 import ./proposals { Proposal }
-import ./reviewers { Exclusion, Reviewer, Roster }
-
-// `counts_from` is the date on which their turn will be over, or none if only a response can end
-// it.
-pub data Awaited { name: Name, days_had: Int, counts_from: Date? }
-pub data Excluded { name: Name, reason: Exclusion }
+import ./reviewers { Reviewer, Roster }
+import ./turns {
+  Awaited, Excluded, Group, Turns, are_awaited, are_counted, are_excluded, is_pending, turns_of,
+}
 
 // The lists are in the roster's order.
 pub data TeamProgress {
@@ -22,42 +20,8 @@ pub data TeamProgress {
   excluded: List<Excluded>,
 }
 
-// Whether the reviewer is a member who could count, but doesn't yet.
-pub spec fn is_pending(
-  reviewer: Reviewer,
-  team: Name,
-  proposal: Proposal,
-  days: Days,
-  day: Int,
-) -> Bool {
-  reviewer.teams.has(team)
-    and reviewer.is_impartial(proposal)
-    and not reviewer.has_had_turn(proposal, days, day)
-}
-
-// Whether the reviewer is a member who can never count toward this proposal.
-pub spec fn is_ruled_out(reviewer: Reviewer, team: Name, proposal: Proposal) -> Bool {
-  reviewer.teams.has(team) and not reviewer.is_impartial(proposal)
-}
-
-// Whether this gives the available days that the reviewer has had by `day`, and the first date on
-// which they'll have had their turn.
-pub spec fn Awaited.is_accurate(
-  self,
-  reviewer: Reviewer,
-  proposal: Proposal,
-  days: Days,
-  day: Int,
-) -> Bool {
-  @days_had == reviewer.days_had(proposal, day) and every other: DayNumber {
-    (@counts_from is some(first) and first.day_number() <= other)
-      == reviewer.has_had_turn(proposal, days, other)
-  }
-}
-
-// Whether this names exactly the members who count on `day`, and if they're too few, exactly those
-// who are pending, each with their own days and date. It also has to name exactly those who are
-// ruled out, where an author who has a conflict too is called an author.
+// Whether this names exactly the members who count on `day`, those who are ruled out and, if too
+// few count, those who are pending.
 pub spec fn TeamProgress.is_accurate(
   self,
   roster: Roster,
@@ -66,35 +30,17 @@ pub spec fn TeamProgress.is_accurate(
   days: Days,
   day: Int,
 ) -> Bool {
-  counted = roster.reviewers.filter(each => counts(each, quorum.team, proposal, days, day))
-  pending = roster.reviewers.filter(each => is_pending(each, quorum.team, proposal, days, day))
-  ruled_out = roster.reviewers.filter(each => is_ruled_out(each, quorum.team, proposal))
+  members = Group.members(quorum.team)
   @team == quorum.team
     and @needs == needed(roster, quorum, proposal)
     and @needs_all == (quorum.needs == whole_team)
-    and @counted == counted.map(each => each.name)
-    and @excluded.map(each => each.name) == ruled_out.map(each => each.name)
-    and @excluded.all(each => (each.reason is :author) == proposal.authors.has(each.name))
-    and if counted.size >= @needs {
+    and are_counted(@counted, roster.reviewers, members, proposal, days, day)
+    and are_excluded(@excluded, roster.reviewers, members, proposal)
+    and if @counted.size >= @needs {
       @awaited.size == 0
     } else {
-      @awaited.map(each => each.name) == pending.map(each => each.name)
-        and every i, reviewer in pending { @awaited[i].is_accurate(reviewer, proposal, days, day) }
+      are_awaited(@awaited, roster.reviewers, members, proposal, days, day)
     }
-}
-
-// `turn` is the reviewer's `turn_day`, which the caller has already worked out.
-pub fn as_awaited(
-  reviewer: Reviewer,
-  proposal: Proposal,
-  turn: DayNumber?,
-  today: Date,
-) -> Awaited {
-  Awaited {
-    name: reviewer.name,
-    days_had: reviewer.schedule.count_available(reviewer.start_day(proposal), today.day_number()),
-    counts_from: turn.map(day => Date.from_day_number(day)),
-  }
 }
 
 pub fn team_progress(
@@ -114,45 +60,12 @@ pub fn team_progress(
       and (each.counts_from is not some(date) or today.day_number() < date.day_number())
   }
 
-  var counted = List<Name>(), awaited = List<Awaited>(), excluded = List<Excluded>()
-  for at, reviewer in roster.reviewers {
-    // Each of the three lists is right for the reviewers so far.
-    invariant counted
-      == roster.reviewers[..at]
-        .filter(each => counts(each, quorum.team, proposal, days, today.day_number()))
-        .map(each => each.name)
-    invariant awaited.map(each => each.name)
-      == roster.reviewers[..at]
-        .filter(each => is_pending(each, quorum.team, proposal, days, today.day_number()))
-        .map(each => each.name)
-    invariant every i, each in roster.reviewers[..at].filter(
-      each => is_pending(each, quorum.team, proposal, days, today.day_number())
-    ) {
-      awaited[i].is_accurate(each, proposal, days, today.day_number())
-    }
-
-    invariant excluded.map(each => each.name)
-      == roster.reviewers[..at]
-        .filter(each => is_ruled_out(each, quorum.team, proposal))
-        .map(each => each.name)
-
-    if not reviewer.teams.has(quorum.team) { continue }
-    if reviewer.exclusion(proposal) is some(reason) {
-      excluded.push(Excluded { name: reviewer.name, reason })
-      continue
-    }
-
-    turn = reviewer.turn_day(proposal, days)
-    if turn is some(day) and day <= today.day_number() {
-      counted.push(reviewer.name)
-    } else {
-      awaited.push(as_awaited(reviewer, proposal, turn, today))
-    }
-  }
-
+  var turns = turns_of(roster, :members(quorum.team), proposal, days, today)
   needs = number_needed(roster, quorum, proposal)
+  if turns.counted.size >= needs { turns.awaited.clear() }
+
+  Turns { counted, awaited, excluded } = take turns
   needs_all = quorum.number() is none
-  if counted.size >= needs { awaited.clear() }
   TeamProgress { team: quorum.team, needs, needs_all, counted, awaited, excluded }
 }
 
@@ -223,6 +136,6 @@ pub proof fn whole_team_needs_just_those_who_can_count(
   claim (team.counted.size >= team.needs)
     == ((any each in roster.reviewers { each.teams.has(name) and each.is_impartial(proposal) })
       and every each in roster.reviewers {
-        not is_pending(each, name, proposal, days, today.day_number())
+        not is_pending(each, :members(name), proposal, days, today.day_number())
       })
 }

@@ -5,9 +5,10 @@ import ./catalog { Docket }
 import ./decision { Decision }
 import ./followers { FollowerProgress }
 import ./names { Name }
-import ./progress { Awaited, Excluded, TeamProgress }
+import ./progress { TeamProgress }
 import ./proposals { Objection }
 import ./reminders { Label, Reminder }
+import ./turns { Awaited, Excluded }
 
 pub fn describe(docket: Docket, decided: Decision) -> Text {
   claim result.bytes == report_lines(docket, decided)
