@@ -11,6 +11,7 @@ import ./src/decision
 import ./src/followers
 import ./src/headcounts
 import ./src/names
+import ./src/policies
 import ./src/progress
 import ./src/proposals
 import ./src/reminders
@@ -36,10 +37,10 @@ pub type Response = proposals.Response
 
 pub type Headcount = headcounts.Headcount
 pub type Needs = headcounts.Needs
+pub type Quorum = headcounts.Quorum
 
-pub type Policy = closing.Policy
-pub type Quorum = closing.Quorum
-pub type Quorums = closing.Quorums
+pub type Policy = policies.Policy
+pub type Quorums = policies.Quorums
 
 pub type Awaited = turns.Awaited
 pub type Excluded = turns.Excluded

@@ -3,8 +3,8 @@ import format { Flat }
 import json { Json }
 import time { Date }
 import ./availability { Schedule }
-import ./closing { Policy }
 import ./names { Name }
+import ./policies { Policy }
 import ./proposals { Proposal }
 import ./reviewers { Reviewer, Roster }
 

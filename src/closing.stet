@@ -1,94 +1,13 @@
 // The earliest date on which a proposal can close.
-import json { Json }
 import time { Date, DayNumber }
 import ./availability { Days, last_day }
-import ./headcounts { Headcount, Needs, whole_team }
+import ./headcounts { Headcount, Quorum, needed, number_needed }
 import ./names { Name }
+import ./policies {
+  Policy, followers_had_turns, headcount, may_close, teams_are_complete, wait_has_ended,
+}
 import ./proposals { Proposal }
 import ./reviewers { Reviewer, Roster }
-import ./turns { counts }
-
-pub data Quorum { team: Name, needs: Needs }
-
-// Asks for every member of the team who can count toward the proposal.
-pub fn Quorum.all_of(team: Name) -> Quorum { Quorum { team, needs: whole_team } }
-
-// Returns the fixed number that it needs, or none if it asks for the whole team.
-pub fn Quorum.number(self) -> Headcount? {
-  if @needs == whole_team { none } else { Int(@needs) }
-}
-
-// With no team to wait for, a proposal would be accepted before anyone had seen it.
-pub type Quorums = List<Quorum> where it.size > 0, "must require a team"
-
-// The chance to respond that one kind of proposal requires.
-pub data Policy {
-  available_days: Days,
-  quorums: Quorums,
-  follower_wait: Days? = none,  // in calendar days, or none if followers aren't waited for
-}
-
-Policy is Json
-
-pub spec fn headcount(
-  reviewers: [Reviewer],
-  team: Name,
-  proposal: Proposal,
-  days: Days,
-  day: Int,
-) -> Int {
-  reviewers.count(reviewer => counts(reviewer, :members(team), proposal, days, day))
-}
-
-// The number of the team's members who can count toward the proposal.
-spec fn team_size(reviewers: [Reviewer], team: Name, proposal: Proposal) -> Int {
-  reviewers.count(reviewer => reviewer.teams.has(team) and reviewer.is_impartial(proposal))
-}
-
-pub spec fn needed(roster: Roster, quorum: Quorum, proposal: Proposal) -> Int {
-  if quorum.needs != whole_team { return Int(quorum.needs) }
-  max(team_size(roster.reviewers, quorum.team, proposal), 1)
-}
-
-// Whether enough reviewers from every required team have had their turn by `day`.
-pub spec fn teams_are_complete(
-  roster: Roster,
-  policy: Policy,
-  proposal: Proposal,
-  day: Int,
-) -> Bool {
-  every quorum in policy.quorums {
-    headcount(roster.reviewers, quorum.team, proposal, policy.available_days, day)
-      >= needed(roster, quorum, proposal)
-  }
-}
-
-// Whether `wait` whole days after the announcement's day are over by `day`, or the calendar has run
-// out.
-pub spec fn wait_has_ended(proposal: Proposal, wait: Days, day: Int) -> Bool {
-  day > proposal.announced.day_number() + wait or day >= last_day
-}
-
-pub spec fn followers_had_turns(
-  reviewers: [Reviewer],
-  proposal: Proposal,
-  days: Days,
-  day: Int,
-) -> Bool {
-  every reviewer in reviewers {
-    if reviewer.follows.has(proposal.app) and reviewer.is_impartial(proposal) {
-      reviewer.has_had_turn(proposal, days, day)
-    }
-  }
-}
-
-// Whether by `day` every team is complete, and no follower is still waited for.
-pub spec fn may_close(roster: Roster, policy: Policy, proposal: Proposal, day: Int) -> Bool {
-  teams_are_complete(roster, policy, proposal, day)
-    and (policy.follower_wait is not some(wait)
-      or wait_has_ended(proposal, wait, day)
-      or followers_had_turns(roster.reviewers, proposal, policy.available_days, day))
-}
 
 // Returns the earliest date on which every team is complete and no follower is still waited for,
 // supposing that nobody else responds. Returns none if there's no such date. An objection counts
@@ -175,18 +94,6 @@ fn quorum_day(roster: Roster, quorum: Quorum, proposal: Proposal, days: Days) ->
   nth_earliest(turn_days(roster.reviewers, quorum.team, proposal, days), needs)
 }
 
-// Returns how many of the team this proposal needs.
-pub fn number_needed(roster: Roster, quorum: Quorum, proposal: Proposal) -> Headcount {
-  claim result == needed(roster, quorum, proposal)
-
-  if quorum.number() is some(number) { return number }
-  members =
-    roster.reviewers.count(each => each.teams.has(quorum.team) and each.exclusion(proposal) is none)
-
-  // A team in which nobody can count stalls the proposal, which could otherwise be accepted unseen.
-  max(members, 1)
-}
-
 // Returns the day from which each member of the team counts, leaving out those who never will.
 fn turn_days(reviewers: [Reviewer], team: Name, proposal: Proposal, days: Days) -> List<DayNumber> {
   claim every day: DayNumber {
@@ -229,18 +136,6 @@ proof fn sorted_count(turns: [DayNumber], n: Int, day: Int) {
     }
 
   claim (n <= turns.size and turns[n - 1] <= day) == (turns.count(turn => turn <= day) >= n)
-}
-
-// However the policy is set, a proposal can't close until it has been announced, and someone other
-// than its authors has responded or been available.
-pub proof fn never_closes_unseen(roster: Roster, policy: Policy, proposal: Proposal, day: Int) {
-  require may_close(roster, policy, proposal, day)
-  claim proposal.announced.day_number() <= day
-  claim any reviewer in roster.reviewers {
-    not proposal.authors.has(reviewer.name)
-      and (proposal.has_response(reviewer.name, day)
-        or reviewer.schedule.available_between(proposal.announced.day_number(), day) > 0)
-  }
 }
 
 // Whether `after` is the same reviewer, except that they may have more absences, and may have been

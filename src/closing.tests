@@ -1,3 +1,4 @@
+import ./headcounts { Needs, whole_team }
 import ./helpers {
   away, date, follower, january, name, policy, policy_with_wait, proposal_by, reviewer,
 }

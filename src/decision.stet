@@ -1,9 +1,11 @@
 // The library's main call, which says where a proposal stands on a given date.
 import time { Date, DayNumber }
 import ./availability { Days }
-import ./closing { Policy, Quorum, closing_date, has_less_time, may_close }
+import ./closing { closing_date, has_less_time }
 import ./followers { FollowerProgress, follower_progress }
+import ./headcounts { Quorum }
 import ./names { Name }
+import ./policies { Policy, may_close }
 import ./progress { TeamProgress, team_progress }
 import ./proposals { Objection, Proposal }
 import ./reviewers { Reviewer, Roster }

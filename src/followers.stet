@@ -1,8 +1,9 @@
 // Which of an app's followers have had their turn at a proposal, and which haven't.
 import time { Date }
 import ./availability { Days }
-import ./closing { Policy, wait_end, wait_has_ended }
+import ./closing { wait_end }
 import ./names { Name }
+import ./policies { Policy, wait_has_ended }
 import ./proposals { Proposal }
 import ./reviewers { Roster }
 import ./turns {

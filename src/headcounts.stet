@@ -1,8 +1,13 @@
-// How many of a team a quorum needs, and how that's saved.
+// A quorum, how many of its team it needs, and how that's saved.
+// Don't rename this file or move `Needs`. Stet would then refuse to compile a caller who has saved
+// a quorum, until they'd confirmed that their data still reads.
 import bytes { Bytes }
 import csv { Csv }
 import format { Levels, Reader, Writer }
 import json { Json }
+import ./names { Name }
+import ./proposals { Proposal }
+import ./reviewers { Reviewer, Roster }
 
 pub type Headcount = Int where it >= 1
 
@@ -11,6 +16,40 @@ pub type Headcount = Int where it >= 1
 pub type Needs = i128 where 1 <= it <= Int.max_value() or it == whole_team
 
 pub const whole_team: i128 = i128.max_value()
+
+pub data Quorum { team: Name, needs: Needs }
+
+// Asks for every member of the team who can count toward the proposal.
+pub fn Quorum.all_of(team: Name) -> Quorum { Quorum { team, needs: whole_team } }
+
+// Returns the fixed number that it needs, or none if it asks for the whole team.
+pub fn Quorum.number(self) -> Headcount? {
+  if @needs == whole_team { none } else { Int(@needs) }
+}
+
+// Returns how many of the team this proposal needs.
+pub fn number_needed(roster: Roster, quorum: Quorum, proposal: Proposal) -> Headcount {
+  claim result == needed(roster, quorum, proposal)
+
+  if quorum.number() is some(number) { return number }
+  members =
+    roster.reviewers.count(each => each.teams.has(quorum.team) and each.exclusion(proposal) is none)
+
+  // A team in which nobody can count stalls the proposal, which could otherwise be accepted unseen.
+  max(members, 1)
+}
+
+// The number of the team's members who can count toward the proposal.
+spec fn team_size(reviewers: [Reviewer], team: Name, proposal: Proposal) -> Int {
+  reviewers.count(reviewer => reviewer.teams.has(team) and reviewer.is_impartial(proposal))
+}
+
+// This compares with `whole_team` on purpose. The code calls `Quorum.number`, and if this did too,
+// a slip there would change both, and the proofs would still pass.
+pub spec fn needed(roster: Roster, quorum: Quorum, proposal: Proposal) -> Int {
+  if quorum.needs != whole_team { return Int(quorum.needs) }
+  max(team_size(roster.reviewers, quorum.team, proposal), 1)
+}
 
 // A file has to say "all", so that a `needs` that's null or left out isn't taken for it.
 type NeedsEntry = number(Headcount) | word(All)

@@ -1,9 +1,9 @@
 // Short ways to write the tests' data. January 4, 2027 is a Monday.
 import time { Date }
 import ./availability { Absence, Days, Schedule, Weekday }
-import ./closing { Policy, Quorum }
-import ./headcounts { Needs }
+import ./headcounts { Needs, Quorum }
 import ./names { Name }
+import ./policies { Policy }
 import ./proposals { Proposal }
 import ./reviewers { Reviewer }
 

@@ -3,12 +3,12 @@ import random { Rng }
 import time { Date }
 import ./availability { Absence, Schedule, Weekday }
 import ./catalog { Catalog, Docket }
-import ./closing { Policy, Quorum }
 import ./decision { Status, decide }
 import ./followers { FollowerProgress }
-import ./headcounts { whole_team }
+import ./headcounts { Quorum, whole_team }
 import ./helpers { away, january, name }
 import ./names { Name }
+import ./policies { Policy }
 import ./proposals { Objection, Proposal, Response }
 import ./reminders { Label, reminders_for }
 import ./reviewers { Reviewer, Roster }

@@ -1,9 +1,9 @@
 // How far one required team has got, and who it's still waiting for.
 import time { Date }
 import ./availability { Days }
-import ./closing { Quorum, headcount, needed, number_needed }
-import ./headcounts { Headcount, whole_team }
+import ./headcounts { Headcount, Quorum, needed, number_needed, whole_team }
 import ./names { Name }
+import ./policies { headcount }
 import ./proposals { Proposal }
 import ./reviewers { Reviewer, Roster }
 import ./turns {
@@ -22,6 +22,8 @@ pub data TeamProgress {
 
 // Whether this names exactly the members who count on `day`, those who are ruled out and, if too
 // few count, those who are pending.
+// Like `needed`, it compares with `whole_team` on purpose, so that a slip in `Quorum.number` can't
+// change both the code and its claim.
 pub spec fn TeamProgress.is_accurate(
   self,
   roster: Roster,

@@ -2,9 +2,10 @@
 import time { Date }
 import ./availability { last_day }
 import ./catalog { Catalog, Docket }
-import ./closing { closing_date, may_close }
+import ./closing { closing_date }
 import ./decision { Status, decide, status_on }
 import ./names { Name }
+import ./policies { may_close }
 import ./reviewers { Reviewer, Roster }
 
 pub type Label =
