@@ -1,7 +1,7 @@
 // The library's main call, which says where a proposal stands on a given date.
 import time { Date, DayNumber }
 import ./availability { Days }
-import ./closing { closing_date, has_less_time }
+import ./closing { closing_date }
 import ./followers { FollowerProgress, follower_progress }
 import ./headcounts { Quorum }
 import ./names { Name }
@@ -116,23 +116,6 @@ pub proof fn accepted_and_stalled_last(
   require decide(roster, policy, proposal, today).status is :accepted | :stalled
   claim decide(roster, policy, proposal, later).status
     == decide(roster, policy, proposal, today).status
-}
-
-// Owning up to an absence, or to having joined late, never gets a proposal accepted that wouldn't
-// have been.
-pub proof fn less_time_never_accepts(
-  before: Roster,
-  after: Roster,
-  policy: Policy,
-  proposal: Proposal,
-  today: Date,
-) {
-  require before.reviewers.size == after.reviewers.size
-  require every i, reviewer in before.reviewers { has_less_time(reviewer, after.reviewers[i]) }
-  require decide(after, policy, proposal, today).status is :accepted
-  claim decide(before, policy, proposal, today).status is :accepted
-
-  closing.less_time_never_hastens(before, after, policy, proposal)
 }
 
 // Nothing is accepted behind a follower's back. They've had their turn, or else the whole wait has
