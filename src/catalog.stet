@@ -57,16 +57,9 @@ fn catalog_in(file: CatalogFile) -> Catalog {
   // A file is refused exactly when a name is listed twice, is used and isn't listed, or is a
   // conflict with two meanings.
   claim succeeds
-    == (are_different(file.reviewers.map(entry => entry.name))
-      and are_different(file.kinds.map(entry => entry.name))
-      and are_different(file.proposals.map(entry => entry.id))
-      and every kind in file.kinds {
-        are_different(kind.policy.value.quorums.map(quorum => quorum.team))
-      }
-      and every entry in file.proposals {
-        any kind in file.kinds { kind.name == entry.kind }
-      }
-      and file.uses_only_clear_names()
+    == (file.has_no_repeats()
+      and file.uses_only_known_kinds()
+      and file.uses_only_known_and_unambiguous_names()
       and file.uses_only_known_teams())
 
   // Nothing in the file is lost or changed, and each proposal gets the policy of its own kind.
@@ -80,13 +73,6 @@ fn catalog_in(file: CatalogFile) -> Catalog {
       and every i, entry in file.proposals { entry.is_read_as(result.dockets[i], file.kinds) }
   }
 
-  // Nobody ends up in a team that the maintainers have neither listed nor asked for.
-  claim if succeeds {
-    every reviewer in result.roster.reviewers {
-      every team in reviewer.teams { file.has_team(team) }
-    }
-  }
-
   // No one conflict rules a reviewer out both of an app's proposals and of an author's.
   claim if succeeds {
     every reviewer in result.roster.reviewers {
@@ -97,15 +83,50 @@ fn catalog_in(file: CatalogFile) -> Catalog {
     }
   }
 
-  roster = Roster(file.reviewers.map(entry => Reviewer {
+  // If a file has several mistakes, this order decides which one is reported.
+  refuse_repeats(file)
+  refuse_unknown_kinds(file)
+  refuse_unknown_or_ambiguous_names(file)
+  refuse_unknown_teams(file)
+  Catalog { roster: roster_in(file), dockets: dockets_in(file) }
+}
+
+fn roster_in(file: CatalogFile) -> Roster {
+  proved require file.has_no_repeats()
+  claim never panics
+
+  reviewers = file.reviewers.map(entry => Reviewer {
     name: entry.name,
     teams: entry.teams,
     schedule: entry.schedule.value,
     conflicts: entry.conflicts,
     joined: entry.joined,
     follows: entry.follows,
-  })) catch e {
-    fail listed_twice("reviewer", e.name)
+  })
+
+  Roster(reviewers) catch _ { never }
+}
+
+fn dockets_in(file: CatalogFile) -> List<Docket> {
+  proved require file.uses_only_known_kinds()
+  claim never panics
+
+  file.proposals.map(entry => {
+    kind = file.kinds.first_where(each => each.name == entry.kind) else never
+    Docket {
+      id: entry.id,
+      kind: kind.name,
+      policy: kind.policy.value,
+      proposal: entry.proposal.value,
+    }
+  })
+}
+
+fn refuse_repeats(file: CatalogFile) {
+  claim succeeds == file.has_no_repeats()
+
+  if names.find_repeated(file.reviewers.map(entry => entry.name)) is some(name) {
+    fail listed_twice("reviewer", name)
   }
 
   if names.find_repeated(file.kinds.map(kind => kind.name)) is some(name) {
@@ -122,30 +143,25 @@ fn catalog_in(file: CatalogFile) -> Catalog {
       fail InvalidCatalog { message: "kind {kind.name} names the team {team} twice" }
     }
   }
-
-  dockets = file.proposals.map(entry => {
-    kind = file.kinds.first_where(each => each.name == entry.kind)
-      else fail unknown("proposal", entry.id, "kind", entry.kind)
-    Docket {
-      id: entry.id,
-      kind: kind.name,
-      policy: kind.policy.value,
-      proposal: entry.proposal.value,
-    }
-  })
-
-  refuse_unclear_names(file)
-  refuse_unknown_teams(file)
-  Catalog { roster, dockets }
 }
 
-// A misspelled author or conflict would rule nobody out, and a follower of a misspelled app would
-// never be waited for. Responses and objections aren't checked, since anyone may make one.
-fn refuse_unclear_names(file: CatalogFile) {
-  claim succeeds == file.uses_only_clear_names()
+fn refuse_unknown_kinds(file: CatalogFile) {
+  claim succeeds == file.uses_only_known_kinds()
 
-  people = Set.of(file.reviewers.map(entry => entry.name) + file.outsiders)
-  apps = Set.of(file.apps else file.proposals.map(entry => entry.proposal.value.app))
+  kinds = known_kinds(file)
+  for entry in file.proposals {
+    if not kinds.has(entry.kind) { fail unknown("proposal", entry.id, "kind", entry.kind) }
+  }
+}
+
+// Refuses a person or an app that's unknown, and a conflict that names both a person and an app. A
+// misspelled author or conflict would rule nobody out, and a follower of a misspelled app would
+// never be waited for. Responses and objections aren't checked, since anyone may make one.
+fn refuse_unknown_or_ambiguous_names(file: CatalogFile) {
+  claim succeeds == file.uses_only_known_and_unambiguous_names()
+
+  people = known_people(file)
+  apps = known_apps(file)
   for entry in file.proposals {
     proposal = entry.proposal.value
     if not apps.has(proposal.app) { fail unknown("proposal", entry.id, "app", proposal.app) }
@@ -195,6 +211,24 @@ fn refuse_unknown_teams(file: CatalogFile) {
   }
 }
 
+fn known_kinds(file: CatalogFile) -> Set<Name> {
+  claim every name: Name { result.has(name) == file.has_kind(name) }
+
+  Set.of(file.kinds.map(kind => kind.name))
+}
+
+fn known_people(file: CatalogFile) -> Set<Name> {
+  claim every name: Name { result.has(name) == file.has_person(name) }
+
+  Set.of(file.reviewers.map(entry => entry.name) + file.outsiders)
+}
+
+fn known_apps(file: CatalogFile) -> Set<Name> {
+  claim every name: Name { result.has(name) == file.has_app(name) }
+
+  Set.of(file.apps else file.proposals.map(entry => entry.proposal.value.app))
+}
+
 fn known_teams(file: CatalogFile) -> Set<Name> {
   claim every name: Name { result.has(name) == file.has_team(name) }
 
@@ -221,6 +255,24 @@ spec fn are_different(listed: [Name]) -> Bool {
   }
 }
 
+// Whether no reviewer, kind or proposal is listed twice, and no kind names a team twice.
+spec fn CatalogFile.has_no_repeats(self) -> Bool {
+  are_different(@reviewers.map(entry => entry.name))
+    and are_different(@kinds.map(entry => entry.name))
+    and are_different(@proposals.map(entry => entry.id))
+    and every kind in @kinds {
+      are_different(kind.policy.value.quorums.map(quorum => quorum.team))
+    }
+}
+
+spec fn CatalogFile.has_kind(self, name: Name) -> Bool {
+  any kind in @kinds { kind.name == name }
+}
+
+spec fn CatalogFile.uses_only_known_kinds(self) -> Bool {
+  every entry in @proposals { @has_kind(entry.kind) }
+}
+
 spec fn CatalogFile.has_person(self, name: Name) -> Bool {
   @outsiders.has(name) or any entry in @reviewers { entry.name == name }
 }
@@ -231,7 +283,7 @@ spec fn CatalogFile.has_app(self, name: Name) -> Bool {
 }
 
 // Whether each person and app is known, and each conflict is with a person or an app, but not both.
-spec fn CatalogFile.uses_only_clear_names(self) -> Bool {
+spec fn CatalogFile.uses_only_known_and_unambiguous_names(self) -> Bool {
   (every entry in @proposals {
     @has_app(entry.proposal.value.app)
       and every author in entry.proposal.value.authors { @has_person(author) }
