@@ -198,3 +198,31 @@ test "the number that stands for a whole team in code doesn't ask for one in a f
       == refused(`"kinds[0].quorums[0].needs": is out of range`)
   })
 }
+
+test "of several mistakes, the one that's checked first is reported" {
+  with_tool(() => {
+    // Each new mistake is checked before all of those above it.
+    var catalog = removal()
+    catalog.reviewer("ann").teams = ["cor"]
+    catalog.reviewer("bob").conflicts = ["map"]
+    expect catalog.run() == refused("reviewer bob has the unknown conflict map")
+
+    catalog.proposals[0].authors = ["zedd"]
+    expect catalog.run() == refused("proposal 1 has the unknown author zedd")
+
+    catalog.proposals.push(ProposalEntry { id: "2", kind: "remove" })
+    expect catalog.run() == refused("proposal 2 has the unknown kind remove")
+
+    catalog.kinds[0].quorums.push(quorum("core", needs: "1"))
+    expect catalog.run() == refused("kind removal names the team core twice")
+
+    catalog.proposals += removal().proposals
+    expect catalog.run() == refused("proposal 1 is listed twice")
+
+    catalog.kinds += removal().kinds
+    expect catalog.run() == refused("kind removal is listed twice")
+
+    catalog.reviewers += removal().reviewers
+    expect catalog.run() == refused("reviewer ann is listed twice")
+  })
+}
