@@ -167,6 +167,8 @@ proof fn one_week(schedule: Schedule, start: Int, from: Int) {
       + Int(schedule.free_days.has(weekday_at((from + 6).floor_mod(7))))
 }
 
+// `day_after_having` rests on this, since someone who has had enough days has had them on every
+// later day too. Nothing calls it, because `about` has the prover apply it wherever it fits.
 proof fn count_never_falls(schedule: Schedule, start: Int, earlier: Int, later: Int) {
   require earlier <= later
 
@@ -174,6 +176,8 @@ proof fn count_never_falls(schedule: Schedule, start: Int, earlier: Int, later: 
   claim schedule.available_between(start, earlier) <= schedule.available_between(start, later)
 }
 
+// What's proved about joining late rests on this, in `newcomers_get_their_chance` (progress.stet)
+// and `fewer_days` (roster_changes.stet). The prover applies it too without a call.
 pub proof fn later_start_never_adds_days(schedule: Schedule, earlier: Int, later: Int, end: Int) {
   require earlier <= later
 
