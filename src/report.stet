@@ -1,4 +1,4 @@
-// Words a decision for the maintainers, and a list for one reviewer.
+// Words a decision for the maintainers, and one reviewer's reminders.
 import time { Date }
 import ./availability { Days }
 import ./catalog { Docket }
@@ -54,8 +54,8 @@ fn describe_team(team: TeamProgress, days: Days) -> Text {
     text.add("    counted: {name}\n")
   }
 
-  text.add(list_awaited(team.awaited, days))
-  text.add(list_excluded(team.excluded))
+  text.add(describe_awaited(team.awaited, days))
+  text.add(describe_excluded(team.excluded))
   text
 }
 
@@ -70,7 +70,7 @@ fn describe_followers(progress: FollowerProgress, days: Days) -> Text {
     text.add("    had a turn: {name}\n")
   }
 
-  text.add(list_awaited(progress.awaited, days))
+  text.add(describe_awaited(progress.awaited, days))
 
   spec above_passed_over = text.bytes
   for at, name in progress.passed_over {
@@ -80,24 +80,24 @@ fn describe_followers(progress: FollowerProgress, days: Days) -> Text {
     text.add("    passed over: {name}\n")
   }
 
-  text.add(list_excluded(progress.excluded))
+  text.add(describe_excluded(progress.excluded))
   text
 }
 
-fn list_awaited(people: [Awaited], days: Days) -> Text {
+fn describe_awaited(people: [Awaited], days: Days) -> Text {
   claim result.bytes == people.flat_map(each => awaited_line(each, days))
 
   var text = ""
   for at, awaited in people {
     invariant text.bytes == people[..at].flat_map(each => awaited_line(each, days))
 
-    text.add("    awaited: {describe_awaited(awaited, days)}\n")
+    text.add("    awaited: {describe_awaited_person(awaited, days)}\n")
   }
 
   text
 }
 
-fn list_excluded(people: [Excluded]) -> Text {
+fn describe_excluded(people: [Excluded]) -> Text {
   claim result.bytes == people.flat_map(each => excluded_line(each))
 
   var text = ""
@@ -108,7 +108,7 @@ fn list_excluded(people: [Excluded]) -> Text {
   text
 }
 
-fn describe_awaited(awaited: Awaited, days: Days) -> Text {
+fn describe_awaited_person(awaited: Awaited, days: Days) -> Text {
   outlook = if awaited.counts_from is some(date) {
     "counts from {date}"
   } else {
@@ -118,7 +118,7 @@ fn describe_awaited(awaited: Awaited, days: Days) -> Text {
   "{awaited.name} ({awaited.days_had} of {days.with_noun("day", "days")}, {outlook})"
 }
 
-pub fn describe_list(name: Name, listed: [Reminder]) -> Text {
+pub fn describe_reminders(name: Name, listed: [Reminder]) -> Text {
   if listed.is_empty() { return "nothing for {name}\n" }
 
   var text = ""

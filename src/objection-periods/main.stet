@@ -43,15 +43,15 @@ fn print_reports(catalog: Catalog, today: Date) fails io.Error {
   })
 }
 
-fn print_list(catalog: Catalog, name: Name, today: Date) fails io.Error | UnknownReviewer {
+fn print_reminders(catalog: Catalog, name: Name, today: Date) fails io.Error | UnknownReviewer {
   listed = reminders_for(catalog, name, today)
-  io.with_stdout(print => print(report.describe_list(name, listed)))
+  io.with_stdout(print => print(report.describe_reminders(name, listed)))
 }
 
 fn main() -> u8 {
   // No catalog gets a report or a list unless its names have been checked.
   claim before print_reports(reported, _) { Catalog.from_json returned reported }
-  claim before print_list(listed, _, _) { Catalog.from_json returned listed }
+  claim before print_reminders(listed, _, _) { Catalog.from_json returned listed }
 
   options = cli.read<Options>("objection-periods") catch e { return cli.report(e) }
   source = io.reader_or_stdin(options.file.path()).read_all() catch e {
@@ -64,7 +64,7 @@ fn main() -> u8 {
   today = options.today else time.date(Clock.now() - 12h)
   {
     if options.reviewer is some(name) {
-      print_list(catalog, name, today)
+      print_reminders(catalog, name, today)
     } else {
       print_reports(catalog, today)
     }
