@@ -37,8 +37,11 @@ pub inline fn turns_of(
 
   var counted = List<Name>(), awaited = List<Awaited>(), excluded = List<Excluded>()
   for at, reviewer in roster.reviewers {
+    // Each list is right for the reviewers so far.
     invariant are_counted(counted, roster.reviewers[..at], group, proposal, days, day)
     invariant are_awaited(awaited, roster.reviewers[..at], group, proposal, days, day)
+
+    // Someone who's excluded is listed whether or not they've had a turn.
     invariant are_excluded(excluded, roster.reviewers[..at], group, proposal)
 
     if not group.has(reviewer) { continue }
