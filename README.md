@@ -178,6 +178,17 @@ asks you to confirm that, with `Quorum:same` and `Name:same`.
   accepted proposal that needs all of their team, however long ago it closed.
 - Following has no history either. A new follower can reopen an accepted proposal whose wait hasn't
   ended, and their list says that they missed those that closed before their turn.
+- Changes to a kind have no history, so they apply to past proposals too. Raising its `available_days`
+  can reopen an accepted proposal, and lowering a `needs` can get an open one accepted at once.
+- An announcement that's typed with last year is accepted unseen, and an absence that's typed so
+  protects nobody. Neither gets a warning.
+- A kind has no shortest period, so one quick response can get a proposal accepted on the day that it's
+  announced.
+- An objection blocks only its own proposal, and not the same one entered again under another id.
+- A conflict between two people goes one way. If ann lists a conflict with bob and he lists none, he
+  still counts toward her proposals.
+- A caller who decodes a proposal's JSON leniently, as `json.decode` does, loses a misspelled list of
+  objections, which `Catalog.from_json` would refuse.
 
 ## What's proved
 
