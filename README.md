@@ -1,17 +1,58 @@
 # Volunteer Objection Periods
 
-Decides when a catalog proposal has been open long enough for silence to mean consent. It counts each
-reviewer's own available days since the announcement, and returns the earliest date on which enough
-reviewers from every required team have had their turn, and who is still awaited. It can also wait for
-an app's followers, and tell each reviewer what they'd miss. It's a Stet library, with a small command
-that drives it.
+A volunteer app catalog accepts listings and removals if nobody objects, but people miss decisions while
+they're away. This program tells the catalog's maintainers when a proposal has been open long enough for
+silence to mean consent.
 
-## The command
+It counts each reviewer's own available days since the announcement. It then gives the earliest date on
+which enough reviewers from every required team have had their turn, and says who is still awaited. It
+can also wait for an app's followers, and tell each reviewer what they'd miss.
+
+It's a [Stet library](#the-library), with a small command that drives it. The rules for who counts and
+when a proposal closes are [proved](#whats-proved). Decoding the file, matching names and the command's
+options are [only tested](#whats-only-tested). Read the [limits](#limits) before you rely on it.
+
+## An example
+
+You keep the reviewers, the kinds of proposal and the proposals in one file. This one is
+[demo/catalog.json](demo/catalog.json):
+
+    {
+      "reviewers": [
+        {"name": "ann", "teams": ["security"], "free_days": ["mon", "tue", "wed", "thu", "fri"]},
+        {"name": "bob", "teams": ["security"], "free_days": ["sat", "sun"]},
+        {"name": "cy", "teams": ["security", "licensing"], "free_days": ["tue", "thu"],
+         "absences": [{"from": "2027-01-06", "to": "2027-01-17"}]},
+        {"name": "dee", "teams": ["licensing"], "free_days": ["mon", "wed", "fri"],
+         "conflicts": ["chess"]}
+      ],
+      "kinds": [
+        {"name": "listing", "available_days": 2, "quorums": [{"team": "security", "needs": 1}]},
+        {"name": "removal", "available_days": 3,
+         "quorums": [{"team": "security", "needs": 2}, {"team": "licensing", "needs": 1}]}
+      ],
+      "proposals": [
+        {"id": "101", "kind": "listing", "app": "maps", "authors": ["zed"], "announced": "2027-01-04"},
+        {"id": "102", "kind": "removal", "app": "chess", "authors": ["ann"], "announced": "2027-01-04",
+         "responses": [{"by": "bob", "on": "2027-01-06"}]},
+        {"id": "103", "kind": "listing", "app": "torch", "authors": ["zed"], "announced": "2027-01-05",
+         "objections": [{"by": "dee", "on": "2027-01-06"}]}
+      ],
+      "outsiders": ["zed"],
+      "apps": ["chess", "maps", "torch"]
+    }
+
+From this folder, build the command, and ask where the proposals stand on Thursday, 2027-01-07:
 
     stet build src/objection-periods/main.stet -o tmp/objection-periods
     tmp/objection-periods demo/catalog.json --today 2027-01-07
 
-That reports on each proposal in the file, as in:
+It prints a report on each proposal:
+
+    101 (listing of maps): accepted
+      earliest closing date: 2027-01-07
+      security: 1 counted, 1 needed
+        counted: ann
 
     102 (removal of chess): open
       earliest closing date: 2027-01-22
@@ -23,6 +64,44 @@ That reports on each proposal in the file, as in:
         awaited: cy (1 of 3 days, counts from 2027-01-22)
         excluded: dee (conflict)
 
+    103 (listing of torch): objected
+      earliest closing date: 2027-01-08
+      open objection from dee, dated 2027-01-06
+      security: 0 counted, 1 needed
+        awaited: ann (1 of 2 days, counts from 2027-01-08)
+        awaited: bob (0 of 2 days, counts from 2027-01-11)
+        awaited: cy (0 of 2 days, counts from 2027-01-22)
+
+Proposal 101 is accepted, since ann has had Tuesday and Wednesday to look at it. Proposal 102 has bob's
+response, but has to wait for cy, who's away until the 17th. Proposal 103 can't be accepted until dee
+withdraws the objection.
+
+To see what one reviewer has missed or can still review, give their name:
+
+    tmp/objection-periods demo/catalog.json --today 2027-01-07 --for cy
+
+That prints their list in place of the reports:
+
+    missed: 101 (listing of maps), accepted, closing date 2027-01-07
+    will miss: 103 (listing of torch), objected, closing date 2027-01-08
+    to review: 102 (removal of chess), open, closing date 2027-01-22
+
+## Running the command
+
+The command is `objection-periods FILE [--today DATE] [--for NAME]`. The file `-` is standard input.
+Without `--today`, it uses today's date at UTC−12, so that a day counts only once it's over everywhere.
+
+| Exit code | Meaning |
+|-|-|
+| 0 | It printed the reports or the list, whatever the statuses are. |
+| 1 | The catalog is invalid. |
+| 2 | An option is wrong, the file can't be read, or the name after `--for` isn't a reviewer's. |
+| 3 | Some of the output was lost. |
+
+## Reading a report
+
+A report begins with the proposal's status.
+
 | Status | Meaning |
 |-|-|
 | `accepted` | The closing date has come, and no objection is open. |
@@ -30,27 +109,32 @@ That reports on each proposal in the file, as in:
 | `open` | The closing date is still to come. Responses can bring it forward. |
 | `stalled` | Waiting won't close it. A team has too few members who may count and will get their days. |
 
+Each required team's members are then `counted`, `awaited` or `excluded`. A team that has enough awaits
+nobody.
+
+### Who counts
+
+A reviewer counts once they've had their turn. That's when they respond or object, or have had as many
+available days as the proposal's kind asks for. An available day is one of their free days on which
+they aren't absent.
+
 A day counts once it's over. The day of the announcement doesn't count, since the announcement may have
 come at the end of it. So someone who's free every day, and needs two days after Monday's announcement,
 counts from Thursday. A response or an objection counts on the day that it's made.
 
-A proposal's authors are excluded, and never count toward it. So is a reviewer who has a conflict of
-interest with its app or with any of its authors.
+A reviewer is excluded, and never counts toward a proposal, if they're one of its authors, or have a
+conflict of interest with its app or with any of its authors.
 
 A reviewer may have a `joined` date. Neither that day nor any before it is an available day, and a
 response or an objection from before then makes them count from that date. The objection blocks as any
 does. Someone who has yet to join is awaited or excluded like any other member.
 
-Without `--today`, it uses today's date at UTC−12, so that a day counts only once it's over everywhere.
-The file `-` is standard input. The exit code is 0 whatever the statuses are, 1 for an invalid catalog,
-2 for a wrong option, a file that can't be read or a `--for` name that isn't a reviewer's, and 3 if
-output was lost.
-
 ### A whole team
 
-A quorum's `needs` may be `"all"`, written exactly so, in place of a number. It then needs every member
-of the team who can count toward the proposal, which leaves out authors and those with a conflict. The
-team's line gives that proposal's number:
+A kind has a quorum for each team that it requires, whose `needs` says how many of them have to count.
+That may be `"all"`, written exactly so, in place of a number. It then needs every member of the team
+who can count toward the proposal, which leaves out authors and those with a conflict. The team's line
+gives that proposal's number:
 
       core: 1 counted, 3 needed (all)
 
@@ -74,15 +158,7 @@ If the kind has a wait and anyone follows the app, the report lists them after t
 
 From the wait's end, someone who hasn't had their turn is `passed over` instead of `awaited`.
 
-### One reviewer's list
-
-    tmp/objection-periods demo/catalog.json --today 2027-01-07 --for cy
-
-That prints cy's list in place of the reports, or `nothing for cy` if it's empty:
-
-    missed: 101 (listing of maps), accepted, closing date 2027-01-07
-    will miss: 103 (listing of torch), objected, closing date 2027-01-08
-    to review: 102 (removal of chess), open, closing date 2027-01-22
+## Reading a reviewer's list
 
 A proposal concerns a reviewer if it requires one of their teams, even a complete one, or if they follow
 its app, even with no wait. It doesn't if they're excluded, or have responded or objected by today. Each
@@ -95,11 +171,11 @@ one that does gets the first label that fits, or is left out if none does.
 | `to review` | It isn't accepted. |
 
 A turn that's complete on the closing date is in time. Lines go by closing date, with those that have
-none last, and ties in the catalog's order.
+none last, and ties in the catalog's order. An empty list is printed as `nothing for cy`.
 
 ## The catalog file
 
-It's a JSON object of lists, as in [demo/catalog.json](demo/catalog.json). Lists and fields in brackets
+It's a JSON object of lists, as in the example above. The lists and fields that are in brackets below
 may be left out, and unknown ones are refused. Dates are written as `2027-01-07`.
 
 | List | Fields of each entry |
@@ -135,29 +211,7 @@ The whole catalog is also refused if:
 - A kind names a team twice, even if no proposal uses that kind.
 - A response or an objection is dated before the announcement.
 
-## The library
-
-In your own project, run `stet add DIR volunteers/objection_periods`, where DIR is this folder, and
-write `import volunteers/objection_periods`. [objection_periods.stet](objection_periods.stet) lists
-what that gives you.
-
-Call `decide(roster, policy, proposal, today)`, as [demo/library.stet](demo/library.stet) does. It
-reads no files and no clock. `closing_date` gives just the date, and `Catalog.from_json` reads the
-file above. A decision's `followers` has that part of the report, and
-`reminders_for(catalog, name, today)` gives one reviewer's list.
-
-`Quorum { team, needs: 2 }` asks for a number, and `Quorum.all_of(team)` for a whole team. An optional,
-such as `Headcount.of(n)`, doesn't compile as a `needs`. To read a quorum, call `number()`, which is
-none for a whole team. The field itself is an i128, and then holds the largest one, which no Int can
-reach. In a decision, each team's `needs` is the number for that proposal, and `needs_all` says whether
-the whole team was asked for.
-
-A record of yours that holds a quorum, a policy or a docket can be saved as JSON or as bytes, as in
-[test/caller/quorums.stet](test/caller/quorums.stet). A `Flat<Quorum>` can be a row of CSV too. There a
-whole team is written as `all`, but only a number can be read.
-
-Bytes from before whole teams still read. If your project has a saved/ folder from then, `stet check`
-asks you to confirm that, with `Quorum:same` and `Name:same`.
+[NOTES.md](NOTES.md) has the rules for rarer cases, such as a response that's dated after today.
 
 ## Limits
 
@@ -191,6 +245,9 @@ asks you to confirm that, with `Quorum:same` and `Name:same`.
   objections, which `Catalog.from_json` would refuse.
 
 ## What's proved
+
+A proved rule holds for every input, and not just for those that a test tries. A roster is the list of
+reviewers, a policy is what one kind of proposal requires, and a decision is what a report shows.
 
 These hold for every roster, policy, proposal and date that the library is given. They take each name
 as it's written, so they don't protect against the misspellings under [Limits](#limits).
@@ -261,6 +318,8 @@ These hold for the command, unless it panics or runs out of memory:
 
 ## What's only tested
 
+Tests cover these, but no proof does:
+
 - Which spellings are the same name, and which are refused. The proofs begin once names have been put
   in their normal form. The tests try every letter that has cases, every character that has a plainer
   form, and every dash, quotation mark, apostrophe and invisible character.
@@ -270,12 +329,13 @@ These hold for the command, unless it panics or runs out of memory:
 - How a name or a date is written in the report, since its proof uses the same code for that.
 - How a reviewer's list is worded and printed, and that `--for` chooses it, for the name that's given.
 - That the command uses the file and the date that it's given, or else today's date at UTC−12, and its
-  error messages and exit codes.
-- Size: a script checks the statuses and dates of 1,000 proposals that each need two teams of 200, from
-  2,000 reviewers with 100 absences each. Measured by hand, that takes about 3 seconds and 40 MB.
-  The script also checks it with whole teams, which take about as long, and with everyone following
-  the app, which takes four times as long. A reviewer's list took about a tenth as long as the reports.
-  Larger teams take longer: with all 2,000 in one team, the reports took 12 to 22 seconds.
+  error messages and exit codes, including which of a catalog's mistakes it reports.
+- That a large catalog isn't slow. A script checks the statuses and dates of 1,000 proposals that each
+  need two teams of 200, from 2,000 reviewers with 100 absences each. Measured by hand, that takes
+  about 3 seconds and 40 MB. The script also checks it with whole teams, which take about as long, and
+  with everyone following the app, which takes four times as long. A reviewer's list took about a tenth
+  as long as the reports. Larger teams take longer: with all 2,000 in one team, the reports took 12 to
+  22 seconds.
 - That long lists of names aren't slow to check. A script tries 200,000 outsiders, as many apps, a
   conflict with each, and 200,000 teams.
 - That a very long period, such as 999,999 days for a kind that has to wait for responses, isn't slow.
@@ -287,4 +347,34 @@ The order of dates, and that a proposal has an author and a policy asks for at l
 and one day, are checked at run time, when the values are made. `Catalog.from_json` fails on a bad
 one, and code that builds one itself panics.
 
-[NOTES.md](NOTES.md) has the rules for the cases that the spec leaves open.
+## The library
+
+In your own project, run `stet add DIR volunteers/objection_periods`, where DIR is this folder, and
+write `import volunteers/objection_periods`. [objection_periods.stet](objection_periods.stet) lists
+what that gives you.
+
+Call `decide(roster, policy, proposal, today)`, as [demo/library.stet](demo/library.stet) does. It
+reads no files and no clock. `closing_date` gives just the date, and `Catalog.from_json` reads a
+catalog file. A decision's `followers` has that part of the report, and
+`reminders_for(catalog, name, today)` gives one reviewer's list.
+
+`Quorum { team, needs: 2 }` asks for a number, and `Quorum.all_of(team)` for a whole team. An optional,
+such as `Headcount.of(n)`, doesn't compile as a `needs`. To read a quorum, call `number()`, which is
+none for a whole team. In a decision, each team's `needs` is the number for that proposal, and
+`needs_all` says whether the whole team was asked for.
+
+### Saving a quorum
+
+A quorum's `needs` is an i128. For a whole team it holds the largest one, which no Int can reach.
+
+A record of yours that holds a quorum, a policy or a docket can be saved as JSON or as bytes, as in
+[test/caller/quorums.stet](test/caller/quorums.stet). A `Flat<Quorum>` can be a row of CSV too. There a
+whole team is written as `all`, but only a number can be read.
+
+Bytes from before whole teams still read. If your project has a saved/ folder from then, `stet check`
+asks you to confirm that, with `Quorum:same` and `Name:same`.
+
+## Changing the code
+
+[AGENTS.md](AGENTS.md) says where each part is. A change has to pass `stet prove --thorough` and
+`stet test --thorough --scripts`.
